@@ -1,0 +1,74 @@
+// Recognizes chords. A set of notes is a mask of twelve bits, with C in the lowest. Rotating the
+// mask transposes it, so one shape for each kind of chord covers all twelve roots and every
+// inversion.
+
+import ./notes { PitchClass }
+
+pub type NoteMask = u32 where it < 1 << 12
+
+// The intervals are in semitones above the root. A triad's top note is the octave.
+pub table Quality    | suffix: Str | third: Interval | fifth: Interval | top: Interval {
+  major              | ""          | 4               | 7               | 12
+  minor              | "m"         | 3               | 7               | 12
+  seventh            | "7"         | 4               | 7               | 10
+  minor_seventh      | "m7"        | 3               | 7               | 10
+  major_seventh      | "maj7"      | 4               | 7               | 11
+  suspended_fourth   | "sus4"      | 5               | 7               | 12
+  diminished         | "dim"       | 3               | 6               | 12
+  augmented          | "aug"       | 4               | 8               | 12
+  half_diminished    | "m7b5"      | 3               | 6               | 10
+  diminished_seventh | "dim7"      | 3               | 6               | 9
+  sixth              | "6"         | 4               | 7               | 9
+  minor_sixth        | "m6"        | 3               | 7               | 9
+  suspended_second   | "sus2"      | 2               | 7               | 12
+}
+
+pub type Interval = Int where 1 <= it <= 12
+
+pub data Chord { root: PitchClass, quality: Quality }
+
+const note_names: List<Text> = ["C", "Db", "D", "Eb", "E", "F", "F#", "G", "Ab", "A", "Bb", "B"]
+
+Chord is Shown {
+  fn text(self) -> Text { "{note_names[@root]}{@quality.suffix}" }
+}
+
+// Returns the chord that these notes make, if they make one. Where they have several names, as C6
+// and Am7 do, the lowest key is the root if it can be, and otherwise the earlier Quality wins.
+pub fn recognize(held: NoteMask, lowest: PitchClass) -> Chord? {
+  if quality_of(rotate_down(held, lowest)) is some(quality) {
+    return Chord { root: lowest, quality }
+  }
+
+  var best: Chord? = none
+  for root in 0..12 {
+    quality = quality_of(rotate_down(held, root)) else continue
+    if best is some(chord) and Int(chord.quality) <= Int(quality) { continue }
+    best = Chord { root, quality }
+  }
+
+  best
+}
+
+// Transposes a mask, so that the given note lands in the lowest bit.
+fn rotate_down(mask: NoteMask, note: PitchClass) -> NoteMask {
+  ((mask | (mask << 12)) >> note) & 0xfff
+}
+
+// The root is the rightmost bit. Small hands may leave the fifth out of a seventh chord.
+table quality_of(shape: NoteMask) -> Quality? {
+  0b0000_1001_0001                     => :major
+  0b0000_1000_1001                     => :minor
+  0b0100_1001_0001 or 0b0100_0001_0001 => :seventh
+  0b0100_1000_1001 or 0b0100_0000_1001 => :minor_seventh
+  0b1000_1001_0001 or 0b1000_0001_0001 => :major_seventh
+  0b0000_1010_0001                     => :suspended_fourth
+  0b0000_0100_1001                     => :diminished
+  0b0001_0001_0001                     => :augmented
+  0b0100_0100_1001                     => :half_diminished
+  0b0010_0100_1001                     => :diminished_seventh
+  0b0010_1001_0001                     => :sixth
+  0b0010_1000_1001                     => :minor_sixth
+  0b0000_1000_0101                     => :suspended_second
+  else                                 => none
+}

@@ -1,0 +1,15 @@
+// The units that every other module counts in, and the timed notes that the band returns.
+
+// A time, as a count of frames since the keyboard was switched on.
+pub type Frame = Size
+
+// Frames in a second. For audio it's the sample rate. A caller that only wants notes can count in
+// anything from milliseconds to microseconds.
+pub type Rate = Int where 1_000 <= it <= 1_000_000
+
+// Keys and velocities are numbered as in MIDI, so middle C is 60.
+pub type Key = Int where 0 <= it <= 127
+pub type Velocity = Int where 1 <= it <= 127
+
+// A note's name without its octave, from C = 0 to B = 11.
+pub type PitchClass = Int where 0 <= it < 12
