@@ -4,10 +4,85 @@ pub module
 
 import ./engine/chords
 import ./engine/notes
+import ./engine/voices { Voices }
 
-pub type Interval = chords.Interval
-
+pub type Frame = notes.Frame
+pub type Rate = notes.Rate
+pub type Key = notes.Key
+pub type Velocity = notes.Velocity
 pub type PitchClass = notes.PitchClass
+pub type Part = notes.Part
+pub type Note = notes.Note
+pub type Voice = notes.Voice
+pub type VoiceCount = notes.VoiceCount
+pub type Action = notes.Action
+pub type NoteEvent = notes.NoteEvent
 
 pub type Chord = chords.Chord
 pub type Quality = chords.Quality
+pub type Interval = chords.Interval
+
+// Something that the player does.
+pub type Input =
+  | press(Key, Velocity)
+  | release(Key)
+  // Stops every note, including the melody's.
+  | all_off
+
+pub data TimedInput { at: Frame, input: Input }
+
+pub data Options { voices: VoiceCount = 16 }
+
+// Why a call of `play` was refused. The number is a position in its list of inputs.
+pub type PlayError = until_is_past | mistimed_input(Size)
+
+PlayError is Shown {
+  fn text(self) -> Text {
+    match self {
+      :until_is_past => "the band has already played past that time"
+      :mistimed_input(index) => "input {index} is out of order, or outside the time being played"
+    }
+  }
+}
+
+pub type Band {
+  // The first frame that hasn't been played.
+  pub readonly now: Frame = 0,
+  voices: Voices,
+}
+
+pub fn Band.new(options: Options = Options {}) -> Band {
+  Band { voices: Voices.new(options.voices) }
+}
+
+// Plays the frames from `now` up to but not including `until`, and leaves the result in `notes`.
+// The inputs have to be in order, and inside those frames. A call that fails changes nothing.
+pub fn Band.play(edit self, inputs: [TimedInput], until: Frame) fails PlayError {
+  @check(inputs, until)
+
+  @voices.clear_events()
+  for timed in inputs { @handle(timed.at, timed.input) }
+
+  @now = until
+}
+
+// Returns the notes that the latest `play` started and stopped, in order.
+pub fn Band.notes(self) -> [NoteEvent] { @voices.events }
+
+fn Band.check(self, inputs: [TimedInput], until: Frame) fails PlayError {
+  if until < @now { fail :until_is_past }
+
+  var earliest = @now
+  for index, timed in inputs {
+    if not (earliest <= timed.at < until) { fail :mistimed_input(index) }
+    earliest = timed.at
+  }
+}
+
+fn Band.handle(edit self, at: Frame, input: Input) {
+  match input {
+    :press(key, velocity) => @voices.start(at, Note { part: :melody, key, velocity })
+    :release(key) => @voices.stop(at, :melody, key)
+    :all_off => @voices.stop_where(at, _ => true)
+  }
+}

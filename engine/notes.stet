@@ -13,3 +13,23 @@ pub type Velocity = Int where 1 <= it <= 127
 
 // A note's name without its octave, from C = 0 to B = 11.
 pub type PitchClass = Int where 0 <= it < 12
+
+// When voices run short, a part may take one from a part whose rank is no higher than its own.
+pub table Part | rank: Int {
+  melody       | 3
+  bass         | 2
+  drums        | 1
+  harmony      | 0
+}
+
+pub data Note { part: Part, key: Key, velocity: Velocity }
+
+pub const max_voices = 32
+
+pub type VoiceCount = Int where 1 <= it <= max_voices
+pub type Voice = Int where 0 <= it < max_voices
+
+pub type Action = start | stop
+
+// A stop has the same voice and note as the start that it ends.
+pub data NoteEvent { at: Frame, action: Action, voice: Voice, note: Note }

@@ -1,0 +1,73 @@
+// Shares a fixed number of voices among the parts. Every NoteEvent is made here, as a voice is
+// filled or emptied, so no other module can leave a note hanging or stop one twice.
+
+import ./notes { Action, Frame, Key, Note, NoteEvent, Part, Voice, VoiceCount, max_voices }
+
+pub type Voices {
+  pub readonly count: VoiceCount,
+  pub readonly playing: [Note?; max_voices] = [none; max_voices],
+  // When each voice last started or stopped a note.
+  changed_at: [Frame; max_voices] = [0; max_voices],
+  // What has happened since the last call of `clear_events`.
+  pub readonly events: List<NoteEvent> = [],
+}
+
+pub fn Voices.new(count: VoiceCount) -> Voices { Voices { count } }
+
+pub fn Voices.clear_events(edit self) { @events.clear() }
+
+// Starts a note, unless every voice is playing something more important.
+pub fn Voices.start(edit self, at: Frame, note: Note) {
+  // A part never has one key down twice, since a MIDI instrument couldn't tell the two apart.
+  @stop(at, note.part, note.key)
+
+  voice = @free_voice() else @voice_to_take(note.part) else return
+  @silence(at, voice)
+  @playing[voice] = note
+  @changed_at[voice] = at
+  @events.push(NoteEvent { at, action: :start, voice, note })
+}
+
+// Does nothing if the note never got a voice, or has lost it.
+pub fn Voices.stop(edit self, at: Frame, part: Part, key: Key) {
+  @stop_where(at, note => note.part == part and note.key == key)
+}
+
+pub fn Voices.stop_where(edit self, at: Frame, should_stop: pure fn(Note) -> Bool) {
+  for voice in 0..@count {
+    if @playing[voice] is some(note) and should_stop(note) { @silence(at, voice) }
+  }
+}
+
+fn Voices.silence(edit self, at: Frame, voice: Voice) {
+  note = @playing[voice].take() else return
+  @changed_at[voice] = at
+  @events.push(NoteEvent { at, action: :stop, voice, note })
+}
+
+// Returns the voice that has been free for longest, so that the others' last notes can die away.
+fn Voices.free_voice(self) -> Voice? {
+  var best: Voice? = none
+  for voice in 0..@count {
+    if @playing[voice] is not none { continue }
+    if best is some(other) and @changed_at[other] <= @changed_at[voice] { continue }
+    best = voice
+  }
+
+  best
+}
+
+// Returns the voice with the oldest note of the lowest part, unless that part outranks the taker.
+fn Voices.voice_to_take(self, taker: Part) -> Voice? {
+  var best: Voice? = none, best_rank = taker.rank, best_since = Int.max_value()
+  for voice in 0..@count {
+    note = @playing[voice] else continue
+    rank = note.part.rank
+    since = @changed_at[voice]
+    if rank < best_rank or (rank == best_rank and since < best_since) {
+      (best, best_rank, best_since) = (voice, rank, since)
+    }
+  }
+
+  best
+}

@@ -1,0 +1,46 @@
+fn Voices.play(edit self, at: Frame, part: Part, key: Key) {
+  @start(at, Note { part, key, velocity: 100 })
+}
+
+fn Voices.keys(self) -> List<Int> {
+  @playing.filter_map(note => note.map(it => Int(it.key))).sorted()
+}
+
+test "the melody takes the harmony's voice, then the drums', the bass's, and its own oldest" {
+  var voices = Voices.new(3)
+  voices.play(0, :bass, 1)
+  voices.play(1, :drums, 2)
+  voices.play(2, :harmony, 3)
+  voices.play(3, :melody, 60)
+  expect voices.keys() == [1, 2, 60]
+  voices.play(4, :melody, 61)
+  expect voices.keys() == [1, 60, 61]
+  voices.play(5, :melody, 62)
+  expect voices.keys() == [60, 61, 62]
+  voices.play(6, :melody, 63)
+  expect voices.keys() == [61, 62, 63]
+}
+
+test "the band goes without when the melody has every voice" {
+  var voices = Voices.new(1)
+  voices.play(0, :melody, 60)
+  voices.play(1, each(Part.bass, Part.drums, Part.harmony), 60)
+  expect voices.events.size == 1
+}
+
+test "a note that lost its voice isn't stopped again" {
+  var voices = Voices.new(1)
+  voices.play(0, :bass, 40)
+  voices.play(1, :melody, 40)
+  voices.stop(2, :bass, 40)
+  expect voices.events.map(event => (event.action, event.note.part))
+    == [(:start, :bass), (:stop, :bass), (:start, :melody)]
+}
+
+test "a key that's struck again is stopped first, and moves to a rested voice" {
+  var voices = Voices.new(2)
+  voices.play(1, :melody, 60)
+  voices.play(2, :melody, 60)
+  expect voices.events.map(event => (event.action, event.voice))
+    == [(:start, 0), (:stop, 0), (:start, 1)]
+}
