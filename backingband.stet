@@ -3,6 +3,7 @@
 pub module
 
 import ./engine/chords
+import ./engine/hand { Hand }
 import ./engine/notes
 import ./engine/voices { Voices }
 
@@ -26,12 +27,17 @@ pub type Interval = chords.Interval
 pub type Input =
   | press(Key, Velocity)
   | release(Key)
-  // Stops every note, including the melody's.
+  // Stops every note, including the melody's, and forgets which keys are down.
   | all_off
 
 pub data TimedInput { at: Frame, input: Input }
 
-pub data Options { voices: VoiceCount = 16 }
+pub data Options {
+  rate: Rate = 44_100,
+  voices: VoiceCount = 16,
+  // Keys below this one choose the chord, and the rest play the melody.
+  split: Key = 60,
+}
 
 // Why a call of `play` was refused. The number is a position in its list of inputs.
 pub type PlayError = until_is_past | mistimed_input(Size)
@@ -48,11 +54,15 @@ PlayError is Shown {
 pub type Band {
   // The first frame that hasn't been played.
   pub readonly now: Frame = 0,
+  // The last chord that was recognized.
+  pub readonly chord: Chord? = none,
+  split: Key,
+  hand: Hand,
   voices: Voices,
 }
 
 pub fn Band.new(options: Options = Options {}) -> Band {
-  Band { voices: Voices.new(options.voices) }
+  Band { split: options.split, hand: Hand.new(options.rate), voices: Voices.new(options.voices) }
 }
 
 // Plays the frames from `now` up to but not including `until`, and leaves the result in `notes`.
@@ -61,8 +71,12 @@ pub fn Band.play(edit self, inputs: [TimedInput], until: Frame) fails PlayError 
   @check(inputs, until)
 
   @voices.clear_events()
-  for timed in inputs { @handle(timed.at, timed.input) }
+  for timed in inputs {
+    @run_until(timed.at)
+    @handle(timed.at, timed.input)
+  }
 
+  @run_until(until)
   @now = until
 }
 
@@ -81,8 +95,29 @@ fn Band.check(self, inputs: [TimedInput], until: Frame) fails PlayError {
 
 fn Band.handle(edit self, at: Frame, input: Input) {
   match input {
-    :press(key, velocity) => @voices.start(at, Note { part: :melody, key, velocity })
-    :release(key) => @voices.stop(at, :melody, key)
-    :all_off => @voices.stop_where(at, _ => true)
+    :press(key, velocity) => @press(at, key, velocity)
+    :release(key) => {
+      @hand.release(at, key)
+      @voices.stop(at, :melody, key)
+    }
+    :all_off => {
+      @hand.forget()
+      @voices.stop_where(at, _ => true)
+    }
   }
 }
+
+fn Band.press(edit self, at: Frame, key: Key, velocity: Velocity) {
+  if key < @split {
+    @hand.press(at, key)
+  } else {
+    @voices.start(at, Note { part: :melody, key, velocity })
+  }
+}
+
+// Does everything that falls due before a frame.
+fn Band.run_until(edit self, until: Frame) {
+  if @hand.settles_at() is some(at) and at < until { @read_chord() }
+}
+
+fn Band.read_chord(edit self) { @chord = @hand.settle() else return }

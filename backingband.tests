@@ -1,4 +1,17 @@
+// These tests count in milliseconds.
+fn new_band() -> Band { Band.new(Options { rate: 1000 }) }
+
 fn at(frame: Frame, input: Input) -> TimedInput { TimedInput { at: frame, input } }
+
+fn press_all(frame: Frame, keys: [Int]) -> List<TimedInput> {
+  keys.map(key => at(frame, :press(key, 90)))
+}
+
+fn release_all(frame: Frame, keys: [Int]) -> List<TimedInput> {
+  keys.map(key => at(frame, :release(key)))
+}
+
+const c_major = [48, 52, 55]
 
 fn Band.hear(edit self, inputs: [TimedInput], until: Frame) -> List<NoteEvent> {
   @play(inputs, until)
@@ -14,18 +27,62 @@ fn score(events: [NoteEvent], part: Part) -> Text {
 }
 
 test "the melody sounds from each press to its release" {
-  var band = Band.new()
+  var band = new_band()
   inputs = [at(0, :press(72, 90)), at(5, :press(76, 90)), at(9, :release(72)), at(9, :release(99))]
   expect score(band.hear(inputs, 10), :melody) == "0+72 5+76 9-72"
   expect score(band.hear([at(15, :all_off), at(16, :release(76))], 20), :melody) == "15-76"
 }
 
 test "mistimed inputs are refused, and none of that call's inputs is played" {
-  var band = Band.new()
+  var band = new_band()
   band.play([], 100)
   expect band.play([], 99) fails :until_is_past
   expect band.play([at(99, :all_off)], 200) fails :mistimed_input(0)
   expect band.play([at(150, :press(72, 90)), at(149, :all_off)], 200) fails :mistimed_input(1)
   expect band.play([at(150, :press(72, 90)), at(200, :all_off)], 200) fails :mistimed_input(1)
   expect band.hear([at(100, :all_off)], 200).is_empty()
+}
+
+// Plays a millisecond at a time, and lists the changes of chord, as in "40:C 540:Am".
+fn chords_heard(inputs: [TimedInput]) -> Text {
+  var band = new_band(), changes = List<Text>()
+  for frame in 0..1000 {
+    before = band.chord
+    band.play(inputs.filter(timed => timed.at == frame), frame + 1)
+    if band.chord != before and band.chord is some(chord) { changes.push("{frame}:{chord}") }
+  }
+
+  changes.join(" ")
+}
+
+test "a straggling finger is waited for" {
+  expect chords_heard(press_all(0, c_major)) == "40:C"
+  expect chords_heard(press_all(0, c_major) + press_all(40, [58])) == "80:C7"
+  expect chords_heard(press_all(0, c_major) + press_all(41, [58])) == "40:C 81:C7"
+}
+
+test "a handful that isn't a chord leaves the previous one" {
+  inputs = press_all(0, c_major) + release_all(300, c_major) + press_all(500, [48, 49, 50, 51])
+  expect chords_heard(inputs) == "40:C"
+}
+
+test "a hand that lifts unevenly keeps its chord, but a finger that stays up changes it" {
+  held = press_all(0, [48, 52, 55, 58]) + release_all(300, [48])
+  expect chords_heard(held + release_all(400, [52, 55, 58])) == "40:C7"
+  expect chords_heard(held) == "40:C7 420:Edim"
+}
+
+test "a chord is found even if it overlaps the last one" {
+  both = press_all(0, c_major) + press_all(300, [53, 57])
+  expect chords_heard(both + release_all(330, [52, 55])) == "40:C 340:F"
+  expect chords_heard(both + release_all(360, [52, 55])) == "40:C 480:F"
+}
+
+test "the melody has no say in the chord" {
+  melody = press_all(20, [60, 70]) + release_all(200, [60])
+  expect chords_heard(press_all(0, c_major) + melody) == "40:C"
+}
+
+test "a key whose release was lost is forgotten at all_off" {
+  expect chords_heard(press_all(0, [49]) + [at(9, :all_off)] + press_all(10, c_major)) == "50:C"
 }
