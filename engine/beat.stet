@@ -1,0 +1,71 @@
+// The one clock that every part follows, and the tempo that the player taps.
+
+import ./notes { Frame, Rate }
+
+// As in MIDI's clock. It divides into both sixteenth notes and triplets.
+pub const ticks_per_beat = 24
+
+pub const min_tempo = 30
+pub const max_tempo = 300
+
+// Beats in a minute.
+pub type Tempo = Int where min_tempo <= it <= max_tempo
+
+// A tick is seldom a whole number of frames, so the clock carries the fraction, and never drifts.
+// The exact time of the next tick is next_tick + fraction / (tempo * ticks_per_beat).
+pub type BeatClock {
+  pub readonly rate: Rate,
+  pub readonly tempo: Tempo,
+  pub readonly next_tick: Frame = 0,
+  fraction: Size = 0,
+} where fraction < tempo * ticks_per_beat
+
+pub fn BeatClock.new(rate: Rate, tempo: Tempo) -> BeatClock { BeatClock { rate, tempo } }
+
+pub fn BeatClock.restart(edit self, at: Frame) {
+  @next_tick = at
+  @fraction = 0
+}
+
+pub fn BeatClock.advance(edit self) {
+  ticks_per_minute = @tempo * ticks_per_beat
+  length = @fraction + @rate * 60
+  @next_tick += length / ticks_per_minute
+  @fraction = length % ticks_per_minute
+}
+
+// The tick that's already due keeps its time, and those after it have the new length.
+pub fn BeatClock.set_tempo(edit self, tempo: Tempo) {
+  self = BeatClock { ..self, tempo, fraction: @fraction * tempo / @tempo }
+}
+
+// The tempo is the average over this many taps, which is a bar of four beats and the next downbeat.
+const taps_averaged = 5
+
+pub type Taps {
+  rate: Rate,
+  // The latest comes first.
+  times: [Frame; taps_averaged] = [0; taps_averaged],
+  count: Size = 0,
+} where count <= taps_averaged
+
+pub fn Taps.new(rate: Rate) -> Taps { Taps { rate } }
+
+// Returns the tempo of the latest taps, or none if this tap doesn't give one.
+pub fn Taps.tap(edit self, at: Frame) -> Tempo? {
+  minute = @rate * 60
+  if @count > 0 {
+    gap = at - @times[0]
+    if gap < minute.ceil_div(max_tempo) { return none }  // The button bounced.
+    if gap > minute / min_tempo { @count = 0 }           // The player has started again.
+  }
+
+  @times.copy_items(0, 1, taps_averaged - 1)
+  @times[0] = at
+  @count = min(@count + 1, taps_averaged)
+
+  beats = @count - 1
+  if beats == 0 { return none }
+  span = at - @times[beats]
+  (minute * beats + span / 2) / span
+}

@@ -1,0 +1,44 @@
+test "every tick is within a frame of its exact time" (rate: Rate, tempo: Tempo) {
+  var clock = BeatClock.new(rate, tempo)
+  clock.restart(7)
+  for tick in 0..500 {
+    expect clock.next_tick == 7 + tick * rate * 60 / (tempo * 24)
+    clock.set_tempo(tempo)
+    clock.advance()
+  }
+}
+
+test "a new tempo starts after the tick that's due" {
+  var clock = BeatClock.new(48_000, 120)
+  clock.advance()
+  clock.set_tempo(60)
+  expect clock.next_tick == 1000
+  clock.advance()
+  expect clock.next_tick == 3000
+}
+
+// A tap that gives no tempo is shown as 0.
+fn tempos(milliseconds: [Int]) -> List<Int> {
+  var taps = Taps.new(1000), heard = List<Int>()
+  for at in milliseconds { heard.push(taps.tap(at) else 0) }
+  heard
+}
+
+test "uneven taps are averaged, and old ones are forgotten" {
+  expect tempos([0, 480, 1020, 1490, 2000]) == [0, 125, 118, 121, 120]
+  expect tempos([0, 1000, 1500, 2000, 2500, 3000]) == [0, 60, 80, 90, 96, 120]
+}
+
+test "a bounce is ignored, and a long pause starts again" {
+  expect tempos([0, 0, 199, 500]) == [0, 0, 0, 120]
+  expect tempos([0, 500, 2501, 3501]) == [0, 120, 0, 60]
+  expect tempos([0, 200]) == [0, 300] and tempos([0, 2000]) == [0, 30]
+}
+
+test "any taps give a tempo in range" (rate: Rate, gaps: List<u8>) {
+  var taps = Taps.new(rate), at = 0
+  for gap in gaps {
+    at += rate * gap / 100
+    if taps.tap(at) is some(tempo) { expect 30 <= tempo <= 300 }
+  }
+}
