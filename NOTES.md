@@ -15,4 +15,4 @@ SPEC.md is a short brief, so these were decided without its owner.
 4. The band never takes a voice from my melody.
 5. No more notes sound at once than there are voices.
 6. The bass and harmony play the chord that I gave them.
-7. A damaged style is refused, and never crashes the keyboard.
+7. A style that's cut short or malformed is refused, and never crashes the keyboard.
