@@ -2,9 +2,12 @@
 
 pub module
 
+import ./engine/beat
 import ./engine/chords
 import ./engine/hand { Hand }
+import ./engine/notation
 import ./engine/notes
+import ./engine/style
 import ./engine/voices { Voices }
 
 pub type Frame = notes.Frame
@@ -22,6 +25,14 @@ pub type NoteEvent = notes.NoteEvent
 pub type Chord = chords.Chord
 pub type Quality = chords.Quality
 pub type Interval = chords.Interval
+
+pub type Tempo = beat.Tempo
+pub type Style = style.Style
+pub type StyleError = style.StyleError
+pub type NotationError = notation.NotationError
+
+// Turns a style's text into the bytes that `Style.decode` reads. README.md has the notation.
+pub fn compile_style(text: Str) -> List<u8> fails NotationError { notation.compile(text) }
 
 // Something that the player does.
 pub type Input =

@@ -66,12 +66,16 @@ pub fn Header.steps_per_bar(self) -> Size { @beats_per_bar * @steps_per_beat }
 pub fn divides_a_beat(steps: Count) -> Bool { ticks_per_beat % steps == 0 }
 
 pub type Style {
-  pub readonly header: Header,
-  pub readonly intro: List<Step>,
-  pub readonly main: List<Step>,
-  pub readonly ending: List<Step>,
-  pub readonly fill: List<Step>,
+  internal readonly header: Header,
+  internal readonly intro: List<Step>,
+  internal readonly main: List<Step>,
+  internal readonly ending: List<Step>,
+  internal readonly fill: List<Step>,
 }
+
+pub fn Style.tempo(self) -> Tempo { @header.tempo }
+
+pub fn Style.beats_per_bar(self) -> Int { @header.beats_per_bar }
 
 // The numbers are offsets in the bytes.
 pub type StyleError = not_a_style | truncated | bad_value(Size) | trailing_bytes(Size)
