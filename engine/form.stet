@@ -1,0 +1,132 @@
+// Keeps the band's place in the song, and says which step of which style is due there.
+//
+// A fill isn't a section. It's laid over the main pattern's drums while the count goes on beneath
+// it, so it has no way to move the barline.
+
+import ./beat { ticks_per_beat }
+import ./style { Count, Drum, Step, Style }
+
+pub type Section = intro | main | ending
+
+// Bars are counted from the start of the section's pattern, and ticks from the barline.
+pub data Position { section: Section, bar: Size, tick: Size }
+
+pub fn Position.beat(self) -> Size { @tick / ticks_per_beat }
+
+// While the band is playing, the position is that of its latest tick.
+pub type Transport = stopped | waiting_for_chord(Section) | starting(Section) | playing(Position)
+
+pub type Form {
+  pub readonly styles: List<Style>,
+  pub readonly style: Size = 0,
+  next_style: Size = 0,
+  pub readonly transport: Transport = :stopped,
+  is_ending_asked: Bool = false,
+  is_fill_asked: Bool = false,
+  is_filling: Bool = false,
+  // Whether this bar follows the intro or a fill, and so opens with a cymbal.
+  has_crash: Bool = false,
+} where style < styles.size and next_style < styles.size
+
+pub fn Form.new(take styles: List<Style>) -> Form {
+  require not styles.is_empty()
+
+  Form { styles }
+}
+
+// Whether the clock's ticks are wanted.
+pub fn Form.is_running(self) -> Bool { @transport is :starting(_) | :playing(_) }
+
+pub fn Form.start(edit self, section: Section) { @transport = :starting(section) }
+
+pub fn Form.wait_for_chord(edit self, section: Section) { @transport = :waiting_for_chord(section) }
+
+pub fn Form.stop(edit self) {
+  @transport = :stopped
+  @style = @next_style
+  (@is_ending_asked, @is_fill_asked, @is_filling, @has_crash) = (false, false, false, false)
+}
+
+pub fn Form.ask_for_fill(edit self) { @is_fill_asked = @is_running() }
+
+pub fn Form.ask_for_ending(edit self) {
+  if @is_running() { @is_ending_asked = true } else { @stop() }
+}
+
+pub fn Form.select_style(edit self, index: Size) {
+  require index < @styles.size
+
+  @next_style = index
+  if @transport is not :playing(_) { @style = index }
+}
+
+// Moves on by one tick. The band stops when the ending runs out.
+pub fn Form.advance(edit self) {
+  match @transport {
+    :stopped | :waiting_for_chord(_) => {}
+    :starting(section) => @transport = :playing(Position { section, bar: 0, tick: 0 })
+    :playing(position) => if position.tick + 1 < @ticks_per_bar() {
+      @transport = :playing(Position { ..position, tick: position.tick + 1 })
+    } else {
+      @cross_barline(position)
+    }
+  }
+
+  if @transport is :playing(now) and @is_fill_asked and now.tick % ticks_per_beat == 0 {
+    @is_filling = now.section is :main
+    @is_fill_asked = false
+  }
+}
+
+fn Form.cross_barline(edit self, last: Position) {
+  (section, bar) = @bar_after(last) else return @stop()
+  @has_crash = @is_filling or (last.section is :intro and section is :main)
+  @is_filling = false
+
+  // An intro or an ending that has begun is finished in its own style.
+  changes_style = @next_style != @style and (section is :main or bar == 0)
+  if changes_style { @style = @next_style }
+  @transport = :playing(Position { section, bar: if changes_style { 0 } else { bar }, tick: 0 })
+}
+
+fn Form.bar_after(self, last: Position) -> (Section, Size)? {
+  if @is_ending_asked and last.section is not :ending { return (:ending, 0) }
+  if last.bar + 1 < @bars_in(last.section) { return (last.section, last.bar + 1) }
+  if last.section is :ending { none } else { (:main, 0) }
+}
+
+// Returns the step that begins on the latest tick, if one does.
+pub fn Form.step(self) -> Step? {
+  :playing(position) = @transport else return none
+  if position.tick % @ticks_per_step() != 0 { return none }
+
+  style = @styles[@style]
+  in_bar = position.tick / @ticks_per_step()
+  index = position.bar * style.header.steps_per_bar() + in_bar
+  var step = match position.section {
+    :intro => style.intro[index]
+    :main => style.main[index]
+    :ending => style.ending[index]
+  }
+
+  if @is_filling {
+    step.drums = style.fill[in_bar].drums
+    step.accents = style.fill[in_bar].accents
+  }
+
+  if @has_crash and position.tick == 0 { step.drums |= Drum.crash.bit() }
+  step
+}
+
+pub fn Form.ticks_per_step(self) -> Size { ticks_per_beat / @styles[@style].header.steps_per_beat }
+
+pub fn Form.ticks_per_bar(self) -> Size { ticks_per_beat * @styles[@style].header.beats_per_bar }
+
+fn Form.bars_in(self, section: Section) -> Count {
+  header = @styles[@style].header
+  match section {
+    :intro => header.intro_bars
+    :main => header.main_bars
+    :ending => header.ending_bars
+  }
+}
