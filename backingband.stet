@@ -2,8 +2,10 @@
 
 pub module
 
-import ./engine/beat
+import ./engine/beat { BeatClock, Taps }
 import ./engine/chords
+import ./engine/drummer { Drummer }
+import ./engine/form { Form }
 import ./engine/hand { Hand }
 import ./engine/notation
 import ./engine/notes
@@ -27,6 +29,10 @@ pub type Quality = chords.Quality
 pub type Interval = chords.Interval
 
 pub type Tempo = beat.Tempo
+pub type Section = form.Section
+pub type Position = form.Position
+pub type Transport = form.Transport
+
 pub type Style = style.Style
 pub type StyleError = style.StyleError
 pub type NotationError = notation.NotationError
@@ -38,8 +44,23 @@ pub fn compile_style(text: Str) -> List<u8> fails NotationError { notation.compi
 pub type Input =
   | press(Key, Velocity)
   | release(Key)
-  // Stops every note, including the melody's, and forgets which keys are down.
+  // Starts the band now, unless it's already playing.
+  | start(Section)
+  // Starts the band when the left hand next plays a chord.
+  | start_on_chord(Section)
+  // Plays a drum fill from the next beat to the end of its bar.
+  | fill
+  // Plays the ending from the next barline, and then stops.
+  | ending
+  // Stops the band now, and leaves the melody sounding.
+  | stop
+  // Stops the band and the melody, and forgets which keys are down.
   | all_off
+  | tap
+  | set_tempo(Tempo)
+  // Chooses one of the band's styles by its position. A band that's playing changes at a barline,
+  // and keeps its tempo. Otherwise it takes the style's.
+  | select_style(Size)
 
 pub data TimedInput { at: Frame, input: Input }
 
@@ -51,13 +72,14 @@ pub data Options {
 }
 
 // Why a call of `play` was refused. The number is a position in its list of inputs.
-pub type PlayError = until_is_past | mistimed_input(Size)
+pub type PlayError = until_is_past | mistimed_input(Size) | no_such_style(Size)
 
 PlayError is Shown {
   fn text(self) -> Text {
     match self {
       :until_is_past => "the band has already played past that time"
       :mistimed_input(index) => "input {index} is out of order, or outside the time being played"
+      :no_such_style(index) => "input {index} selects a style that the band doesn't have"
     }
   }
 }
@@ -69,12 +91,33 @@ pub type Band {
   pub readonly chord: Chord? = none,
   split: Key,
   hand: Hand,
+  taps: Taps,
+  clock: BeatClock,
+  form: Form,
+  drummer: Drummer = Drummer.new(),
   voices: Voices,
 }
 
-pub fn Band.new(options: Options = Options {}) -> Band {
-  Band { split: options.split, hand: Hand.new(options.rate), voices: Voices.new(options.voices) }
+// Returns a band that's stopped, with the first style selected.
+pub fn Band.new(take styles: List<Style>, options: Options = Options {}) -> Band {
+  require not styles.is_empty()
+
+  Band {
+    split: options.split,
+    hand: Hand.new(options.rate),
+    taps: Taps.new(options.rate),
+    clock: BeatClock.new(options.rate, styles[0].tempo()),
+    form: Form.new(styles),
+    voices: Voices.new(options.voices),
+  }
 }
+
+pub fn Band.tempo(self) -> Tempo { @clock.tempo }
+
+// Returns the position of the style that's in use, in the band's list.
+pub fn Band.style(self) -> Size { @form.style }
+
+pub fn Band.transport(self) -> Transport { @form.transport }
 
 // Plays the frames from `now` up to but not including `until`, and leaves the result in `notes`.
 // The inputs have to be in order, and inside those frames. A call that fails changes nothing.
@@ -101,6 +144,9 @@ fn Band.check(self, inputs: [TimedInput], until: Frame) fails PlayError {
   for index, timed in inputs {
     if not (earliest <= timed.at < until) { fail :mistimed_input(index) }
     earliest = timed.at
+    if timed.input is :select_style(chosen) and chosen >= @form.styles.size {
+      fail :no_such_style(index)
+    }
   }
 }
 
@@ -111,24 +157,70 @@ fn Band.handle(edit self, at: Frame, input: Input) {
       @hand.release(at, key)
       @voices.stop(at, :melody, key)
     }
+    :start(section) => if not @form.is_running() { @start(at, section) }
+    :start_on_chord(section) => if not @form.is_running() { @form.wait_for_chord(section) }
+    :fill => @form.ask_for_fill()
+    :ending => @form.ask_for_ending()
+    :stop => @stop(at)
     :all_off => {
+      @stop(at)
       @hand.forget()
       @voices.stop_where(at, _ => true)
+    }
+    :tap => if @taps.tap(at) is some(tempo) { @clock.set_tempo(tempo) }
+    :set_tempo(tempo) => @clock.set_tempo(tempo)
+    :select_style(index) => {
+      @form.select_style(index)
+      if @form.transport is not :playing(_) { @clock.set_tempo(@form.styles[index].tempo()) }
     }
   }
 }
 
 fn Band.press(edit self, at: Frame, key: Key, velocity: Velocity) {
-  if key < @split {
-    @hand.press(at, key)
-  } else {
+  if key < @split { @hand.press(at, key) }
+
+  // With the band stopped, the left hand is heard too, as on a piano.
+  if key >= @split or @form.transport is :stopped {
     @voices.start(at, Note { part: :melody, key, velocity })
   }
 }
 
-// Does everything that falls due before a frame.
-fn Band.run_until(edit self, until: Frame) {
-  if @hand.settles_at() is some(at) and at < until { @read_chord() }
+fn Band.start(edit self, at: Frame, section: Section) {
+  @form.start(section)
+  @clock.restart(at)
 }
 
-fn Band.read_chord(edit self) { @chord = @hand.settle() else return }
+fn Band.stop(edit self, at: Frame) {
+  @form.stop()
+  @drummer = Drummer.new()
+  @voices.stop_where(at, note => note.part != :melody)
+}
+
+// Does everything that falls due before a frame. A chord that settles on a tick is read first.
+fn Band.run_until(edit self, until: Frame) {
+  loop {
+    tick_at = if @form.is_running() { @clock.next_tick } else { until }
+    if @hand.settles_at() is some(at) and at <= tick_at and at < until {
+      @read_chord(at)
+    } else if tick_at < until {
+      @tick(tick_at)
+    } else {
+      return
+    }
+  }
+}
+
+fn Band.read_chord(edit self, at: Frame) {
+  @chord = @hand.settle() else return
+  if @form.transport is :waiting_for_chord(section) { @start(at, section) }
+}
+
+fn Band.tick(edit self, at: Frame) {
+  @clock.advance()
+  @form.advance()
+  if not @form.is_running() { return @stop(at) }
+
+  @drummer.count_tick(edit @voices, at)
+  step = @form.step() else return
+  @drummer.strike(edit @voices, at, step)
+}

@@ -1,5 +1,27 @@
-// These tests count in milliseconds.
-fn new_band() -> Band { Band.new(Options { rate: 1000 }) }
+import ./styles
+
+// These tests count in milliseconds, and a beat of this style lasts 600.
+const march = """
+  tempo 100
+  beats 2
+  steps 1
+  intro
+  rim     x.
+  main
+  kick    X.
+  hat     .x
+  bass    1v
+  harmony x-
+  fill
+  snare   xx
+  ending
+  low_tom x.
+  bass    8-
+  """
+
+fn new_band() -> Band {
+  Band.new([Style.decode(compile_style(march)), styles.waltz()], Options { rate: 1000 })
+}
 
 fn at(frame: Frame, input: Input) -> TimedInput { TimedInput { at: frame, input } }
 
@@ -40,6 +62,9 @@ test "mistimed inputs are refused, and none of that call's inputs is played" {
   expect band.play([at(99, :all_off)], 200) fails :mistimed_input(0)
   expect band.play([at(150, :press(72, 90)), at(149, :all_off)], 200) fails :mistimed_input(1)
   expect band.play([at(150, :press(72, 90)), at(200, :all_off)], 200) fails :mistimed_input(1)
+  expect band.play([at(150, :press(72, 90)), at(150, :select_style(2))], 200) fails :no_such_style(
+    1
+  )
   expect band.hear([at(100, :all_off)], 200).is_empty()
 }
 
@@ -85,4 +110,58 @@ test "the melody has no say in the chord" {
 
 test "a key whose release was lost is forgotten at all_off" {
   expect chords_heard(press_all(0, [49]) + [at(9, :all_off)] + press_all(10, c_major)) == "50:C"
+}
+
+fn starts(events: [NoteEvent], part: Part) -> Text {
+  score(events.filter(event => event.action == :start), part)
+}
+
+test "the drums play an intro, a fill and an ending, and then stop" {
+  var band = new_band()
+  events = band.hear([at(0, :start(:intro)), at(1300, :fill), at(2500, :ending)], 9000)
+  expect starts(events, :drums) == "0+37 1200+36 1200+49 1800+38 2400+36 2400+49 3000+42 3600+45"
+  expect score(events, :drums).ends_with("3600+45 4200-45 4800-49")
+  expect band.transport() == :stopped
+}
+
+test "stop silences the band at once, and leaves the melody" {
+  var band = new_band()
+  events = band.hear([at(0, :start(:main)), at(5, :press(72, 90)), at(100, :stop)], 9000)
+  expect score(events, :drums) == "0+36 100-36" and score(events, :melody) == "5+72"
+}
+
+test "a second start doesn't move the beat" {
+  var band = new_band()
+  inputs = [at(0, :start(:main)), at(100, each(Input.start(:intro), Input.start_on_chord(:intro)))]
+  expect starts(band.hear(inputs, 1201), :drums) == "0+36 600+42 1200+36"
+}
+
+test "the band can wait for the first chord" {
+  var band = new_band()
+  inputs = [at(0, :start_on_chord(:main))] + press_all(100, [48, 52]) + press_all(500, [55])
+  events = band.hear(inputs, 1200)
+  expect starts(events, :drums) == "540+36 1140+42" and score(events, :melody) == ""
+}
+
+test "the left hand is only heard while the band is stopped" {
+  var band = new_band()
+  inputs =
+    press_all(0, [48]) + [at(1, :start(:main))] + press_all(2, [52]) + release_all(3, c_major)
+  expect score(band.hear(inputs, 10), :melody) == "0+48 3-48"
+}
+
+test "taps change the speed, and the count carries on" {
+  var band = new_band()
+  events = band.hear([at(0, :start(:main)), at(300, :tap), at(600, :tap)], 1201)
+  expect band.tempo() == 200 and starts(events, :drums) == "0+36 600+42 900+36 1200+42"
+}
+
+test "a style brings its tempo only if the band isn't playing" {
+  var band = new_band()
+  band.play([at(0, :select_style(1))], 1)
+  expect band.tempo() == 144 and band.style() == 1
+  band.play([at(1, :start(:main)), at(2, :select_style(0))], 1251)
+  expect band.style() == 1
+  band.play([], 1252)
+  expect band.tempo() == 144 and band.style() == 0
 }
