@@ -9,7 +9,8 @@ import ./engine/form { Form }
 import ./engine/hand { Hand }
 import ./engine/notation
 import ./engine/notes
-import ./engine/style
+import ./engine/player { Player }
+import ./engine/style { Step }
 import ./engine/voices { Voices }
 
 pub type Frame = notes.Frame
@@ -24,6 +25,7 @@ pub type VoiceCount = notes.VoiceCount
 pub type Action = notes.Action
 pub type NoteEvent = notes.NoteEvent
 
+pub type NoteMask = chords.NoteMask
 pub type Chord = chords.Chord
 pub type Quality = chords.Quality
 pub type Interval = chords.Interval
@@ -95,6 +97,8 @@ pub type Band {
   clock: BeatClock,
   form: Form,
   drummer: Drummer = Drummer.new(),
+  bass: Player = Player.new(:bass),
+  harmony: Player = Player.new(:harmony),
   voices: Voices,
 }
 
@@ -193,6 +197,8 @@ fn Band.start(edit self, at: Frame, section: Section) {
 fn Band.stop(edit self, at: Frame) {
   @form.stop()
   @drummer = Drummer.new()
+  @bass = Player.new(:bass)
+  @harmony = Player.new(:harmony)
   @voices.stop_where(at, note => note.part != :melody)
 }
 
@@ -211,8 +217,13 @@ fn Band.run_until(edit self, until: Frame) {
 }
 
 fn Band.read_chord(edit self, at: Frame) {
-  @chord = @hand.settle() else return
+  chord = @hand.settle() else return
   if @form.transport is :waiting_for_chord(section) { @start(at, section) }
+  if @chord == chord { return }
+
+  @chord = chord
+  @bass.bend(edit @voices, at, chord)
+  @harmony.bend(edit @voices, at, chord)
 }
 
 fn Band.tick(edit self, at: Frame) {
@@ -221,6 +232,20 @@ fn Band.tick(edit self, at: Frame) {
   if not @form.is_running() { return @stop(at) }
 
   @drummer.count_tick(edit @voices, at)
-  step = @form.step() else return
+  @bass.count_tick(edit @voices, at)
+  @harmony.count_tick(edit @voices, at)
+  if @form.step() is some(step) { @play_step(at, step) }
+}
+
+// Old notes end before new ones start, and the parts start in order of rank, so that no note takes
+// a voice only to lose it on the same tick.
+fn Band.play_step(edit self, at: Frame, step: Step) {
+  ticks = @form.ticks_per_step()
+  is_on_beat = @form.is_on_beat()
+  if step.bass is some(stroke) { @bass.begin(edit @voices, at, stroke, ticks, is_on_beat) }
+  if step.harmony is some(stroke) { @harmony.begin(edit @voices, at, stroke, ticks, is_on_beat) }
+
+  if step.bass is not none and @chord is some(chord) { @bass.sound(edit @voices, at, chord) }
   @drummer.strike(edit @voices, at, step)
+  if step.harmony is not none and @chord is some(chord) { @harmony.sound(edit @voices, at, chord) }
 }

@@ -165,3 +165,50 @@ test "a style brings its tempo only if the band isn't playing" {
   band.play([], 1252)
   expect band.tempo() == 144 and band.style() == 0
 }
+
+const a_minor = [45, 48, 52]
+
+// Starts the band at 100, with C major already recognized and the hand lifted.
+fn band_in_c() -> Band {
+  var band = new_band()
+  band.play(press_all(0, c_major) + release_all(50, c_major), 100)
+  band.play([at(100, :start(:main))], 101)
+  band
+}
+
+test "the bass and harmony play their patterns in the chord" {
+  var band = band_in_c()
+  expect score(band.notes(), :harmony) == "100+52 100+55 100+60 100+64"
+  expect score(band.notes(), :bass) == "100+36"
+  expect score(band.hear([], 1301), :bass) == "700-36 700+31 1300-31 1300+36"
+}
+
+test "notes bend to a new chord, and those that it shares are held" {
+  var band = band_in_c()
+  events = band.hear(press_all(300, a_minor), 701)
+  expect score(events, :harmony) == "340-55 340+57"
+  expect score(events, :bass) == "340-36 340+33 700-33 700+28"
+}
+
+test "a note with a tick to go is stopped and not bent" {
+  var band = band_in_c()
+  expect score(band.hear(press_all(650, a_minor), 701), :bass) == "690-36 700+28"
+}
+
+test "a handful that isn't a chord changes no note" {
+  var fumbled = band_in_c(), untouched = band_in_c()
+  expect fumbled.hear(press_all(300, [48, 49, 50]), 5000) == untouched.hear([], 5000)
+}
+
+test "only the drums play until the first chord, which the others join at once" {
+  var band = new_band()
+  events = band.hear([at(0, :start(:main))] + press_all(1200, c_major), 1300)
+  expect score(events, :bass) == "1240+36"
+  expect score(events, :harmony) == "1240+52 1240+55 1240+60 1240+64"
+}
+
+test "a chord makes no band notes once the band has stopped" {
+  var band = band_in_c()
+  events = band.hear([at(200, :stop)] + press_all(300, a_minor), 5000)
+  expect score(events, :bass) == "200-36" and starts(events, :harmony) == ""
+}

@@ -2,7 +2,7 @@
 // mask transposes it, so one shape for each kind of chord covers all twelve roots and every
 // inversion.
 
-import ./notes { PitchClass }
+import ./notes { Key, PitchClass }
 
 pub type NoteMask = u32 where it < 1 << 12
 
@@ -33,6 +33,15 @@ Chord is Shown {
   fn text(self) -> Text { "{note_names[@root]}{@quality.suffix}" }
 }
 
+pub fn Chord.notes(self) -> NoteMask {
+  bit_of(@root)
+    | bit_of(@root + @quality.third)
+    | bit_of(@root + @quality.fifth)
+    | bit_of(@root + @quality.top)
+}
+
+pub fn bit_of(key: Key) -> NoteMask { u32(1) << (key % 12) }
+
 // Returns the chord that these notes make, if they make one. Where they have several names, as C6
 // and Am7 do, the lowest key is the root if it can be, and otherwise the earlier Quality wins.
 pub fn recognize(held: NoteMask, lowest: PitchClass) -> Chord? {
@@ -51,7 +60,7 @@ pub fn recognize(held: NoteMask, lowest: PitchClass) -> Chord? {
 }
 
 // Transposes a mask, so that the given note lands in the lowest bit.
-fn rotate_down(mask: NoteMask, note: PitchClass) -> NoteMask {
+pub fn rotate_down(mask: NoteMask, note: PitchClass) -> NoteMask {
   ((mask | (mask << 12)) >> note) & 0xfff
 }
 

@@ -34,6 +34,10 @@ pub fn Form.new(take styles: List<Style>) -> Form {
   Form { styles }
 }
 
+pub fn Form.is_on_beat(self) -> Bool {
+  @transport is :playing(position) and position.tick % ticks_per_beat == 0
+}
+
 // Whether the clock's ticks are wanted.
 pub fn Form.is_running(self) -> Bool { @transport is :starting(_) | :playing(_) }
 
@@ -72,8 +76,8 @@ pub fn Form.advance(edit self) {
     }
   }
 
-  if @transport is :playing(now) and @is_fill_asked and now.tick % ticks_per_beat == 0 {
-    @is_filling = now.section is :main
+  if @is_fill_asked and @is_on_beat() {
+    @is_filling = @transport is :playing(now) and now.section is :main
     @is_fill_asked = false
   }
 }

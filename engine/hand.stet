@@ -1,6 +1,6 @@
 // Follows the keys under the left hand, and waits for them to settle before it reads a chord.
 
-import ./chords { Chord, NoteMask }
+import ./chords { Chord, NoteMask, bit_of }
 import ./notes { Frame, Key, Rate }
 
 // The fingers of one chord land within this long of each other.
@@ -63,5 +63,3 @@ pub fn Hand.chord(self) -> Chord? {
   if lowest_octave == 0 { return none }
   chords.recognize(held, lowest_octave.trailing_zeros())
 }
-
-fn bit_of(key: Key) -> NoteMask { u32(1) << (key % 12) }

@@ -16,12 +16,16 @@ pub fn Voices.new(count: VoiceCount) -> Voices { Voices { count } }
 
 pub fn Voices.clear_events(edit self) { @events.clear() }
 
+pub fn Voices.is_playing(self, part: Part, key: Key) -> Bool {
+  @playing.any(slot => slot is some(note) and note.part == part and note.key == key)
+}
+
 // Starts a note, unless every voice is playing something more important.
 pub fn Voices.start(edit self, at: Frame, note: Note) {
   // A part never has one key down twice, since a MIDI instrument couldn't tell the two apart.
   @stop(at, note.part, note.key)
 
-  voice = @free_voice() else @voice_to_take(note.part) else return
+  voice = @free_voice() else @voice_to_take(at, note.part) else return
   @silence(at, voice)
   @playing[voice] = note
   @changed_at[voice] = at
@@ -58,8 +62,12 @@ fn Voices.free_voice(self) -> Voice? {
 }
 
 // Returns the voice with the oldest note of the lowest part, unless that part outranks the taker.
-fn Voices.voice_to_take(self, taker: Part) -> Voice? {
-  var best: Voice? = none, best_rank = taker.rank, best_since = Int.max_value()
+fn Voices.voice_to_take(self, at: Frame, taker: Part) -> Voice? {
+  var best: Voice? = none, best_rank = taker.rank
+
+  // The notes of one chord don't take voices from each other, but the player's newest always
+  // sounds.
+  var best_since = if taker is :melody { Int.max_value() } else { at }
   for voice in 0..@count {
     note = @playing[voice] else continue
     rank = note.part.rank

@@ -44,3 +44,9 @@ test "a key that's struck again is stopped first, and moves to a rested voice" {
   expect voices.events.map(event => (event.action, event.voice))
     == [(:start, 0), (:stop, 0), (:start, 1)]
 }
+
+test "a chord that's short of voices keeps the notes that it has just started" {
+  var voices = Voices.new(2)
+  for key in [52, 55, 60] { voices.play(5, :harmony, key) }
+  expect voices.keys() == [52, 55] and voices.events.size == 2
+}

@@ -1,0 +1,88 @@
+// Plays the bass or the harmony, one stroke at a time. It remembers the stroke's tones and not its
+// keys, so that it can move to a new chord in the middle of one.
+
+import ./chords { Chord }
+import ./notes { Frame, Key, Note, Part, Velocity }
+import ./style { Stroke, tone_count }
+import ./voices { Voices }
+import ./voicing { Tone, bass_key, harmony_key }
+
+pub type Role = bass | harmony
+
+pub fn Role.part(self) -> Part {
+  if self is :bass { :bass } else { :harmony }
+}
+
+const on_beat_velocity = 100
+const off_beat_velocity = 84
+
+pub type Player {
+  pub readonly role: Role,
+  tones: u8 = 0,
+  velocity: Velocity = on_beat_velocity,
+  // It's 0 between strokes.
+  ticks_left: Size = 0,
+}
+
+pub fn Player.new(role: Role) -> Player { Player { role } }
+
+// Ends the stroke, if there is one.
+pub fn Player.rest(edit self, edit voices: Voices, at: Frame) {
+  @ticks_left = 0
+  part = @role.part()
+  voices.stop_where(at, note => note.part == part)
+}
+
+pub fn Player.count_tick(edit self, edit voices: Voices, at: Frame) {
+  if @ticks_left == 1 { @rest(edit voices, at) }
+  if @ticks_left > 0 { @ticks_left -= 1 }
+}
+
+// Takes up a stroke, which is silent until `sound` is called with a chord.
+pub fn Player.begin(
+  edit self,
+  edit voices: Voices,
+  at: Frame,
+  stroke: Stroke,
+  ticks_per_step: Size,
+  is_on_beat: Bool,
+) {
+  @rest(edit voices, at)
+  @tones = stroke.tones
+  @velocity = if is_on_beat { on_beat_velocity } else { off_beat_velocity }
+  @ticks_left = stroke.length * ticks_per_step
+}
+
+// Starts each of the stroke's notes that isn't already sounding.
+pub fn Player.sound(self, edit voices: Voices, at: Frame, chord: Chord) {
+  part = @role.part()
+  for tone in 0..tone_count {
+    key = @key(chord, tone) else continue
+    if not voices.is_playing(part, key) {
+      voices.start(at, Note { part, key, velocity: @velocity })
+    }
+  }
+}
+
+// Moves what's left of the stroke to a new chord. Notes that it shares with the last are held.
+pub fn Player.bend(self, edit voices: Voices, at: Frame, chord: Chord) {
+  part = @role.part()
+  voices.stop_where(at, note => note.part == part and not @has_key(chord, note.key))
+
+  // A note that would end on the very next tick is only heard as a click.
+  if @ticks_left > 1 { @sound(edit voices, at, chord) }
+}
+
+// Returns none for a tone that isn't in the stroke.
+fn Player.key(self, chord: Chord, tone: Tone) -> Key? {
+  if (@tones >> tone) & 1 == 0 { return none }
+  if @role is :bass { bass_key(chord, tone) } else { harmony_key(chord, tone) }
+}
+
+fn Player.has_key(self, chord: Chord, key: Key) -> Bool {
+  for tone in 0..tone_count {
+    if @key(chord, tone) == key { return true }
+  }
+
+  false
+}

@@ -1,0 +1,32 @@
+// Bends a pattern to a chord. A pattern names tones and not keys, and this turns them into keys.
+
+import ./chords { Chord }
+import ./notes { Key }
+import ./style { tone_count }
+
+pub type Tone = Int where 0 <= it < tone_count
+
+const lowest_bass_root = 33    // A1
+const lowest_harmony_key = 52  // E3
+
+// The bass's tones are the fifth below, the root, third, fifth and top note, and the octave.
+pub fn bass_key(chord: Chord, tone: Tone) -> Key {
+  root = lowest_bass_root + (chord.root - lowest_bass_root).floor_mod(12)
+  root + match tone {
+    0 => chord.quality.fifth - 12
+    1 => 0
+    2 => chord.quality.third
+    3 => chord.quality.fifth
+    4 => chord.quality.top
+    else => 12
+  }
+}
+
+// The harmony's tones are the chord's notes, counted up from a fixed key. So a change of chord
+// picks a nearby inversion, and a note that two chords share usually stays where it is.
+pub fn harmony_key(chord: Chord, tone: Tone) -> Key {
+  octave = chords.rotate_down(chord.notes(), lowest_harmony_key % 12)
+  var above = octave | (octave << 12)
+  for _ in 0..tone { above &= above -% 1 }
+  lowest_harmony_key + above.trailing_zeros()
+}
