@@ -62,19 +62,19 @@ fn Voices.free_voice(self) -> Voice? {
 }
 
 // Returns the voice with the oldest note of the lowest part, unless that part outranks the taker.
+// A tie goes by key, since a voice's number depends on what the other parts have played.
 fn Voices.voice_to_take(self, at: Frame, taker: Part) -> Voice? {
-  var best: Voice? = none, best_rank = taker.rank
-
-  // The notes of one chord don't take voices from each other, but the player's newest always
-  // sounds.
-  var best_since = if taker is :melody { Int.max_value() } else { at }
+  var best: Voice? = none, best_cost = (0, 0, 0)
   for voice in 0..@count {
     note = @playing[voice] else continue
-    rank = note.part.rank
     since = @changed_at[voice]
-    if rank < best_rank or (rank == best_rank and since < best_since) {
-      (best, best_rank, best_since) = (voice, rank, since)
-    }
+    if note.part.rank > taker.rank { continue }
+
+    // The notes of one chord don't take each other's voices, but the player's newest always sounds.
+    if note.part == taker and since == at and taker is not :melody { continue }
+
+    cost = (note.part.rank, Int(since), Int(note.key))
+    if best is none or cost < best_cost { (best, best_cost) = (voice, cost) }
   }
 
   best

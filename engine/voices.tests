@@ -50,3 +50,10 @@ test "a chord that's short of voices keeps the notes that it has just started" {
   for key in [52, 55, 60] { voices.play(5, :harmony, key) }
   expect voices.keys() == [52, 55] and voices.events.size == 2
 }
+
+test "of two notes that started together, the lower loses its voice" {
+  var voices = Voices.new(2)
+  for key in each([60, 64], [64, 60]) { voices.play(5, :melody, key) }
+  voices.play(6, :melody, 67)
+  expect voices.keys() == [64, 67]
+}
