@@ -11,6 +11,7 @@ import ./engine/notation
 import ./engine/notes
 import ./engine/player { Player }
 import ./engine/style { Step }
+import ./engine/synth
 import ./engine/voices { Voices }
 
 pub type Frame = notes.Frame
@@ -38,6 +39,9 @@ pub type Transport = form.Transport
 pub type Style = style.Style
 pub type StyleError = style.StyleError
 pub type NotationError = notation.NotationError
+
+pub type Synth = synth.Synth
+pub type MistimedNote = synth.MistimedNote
 
 // Turns a style's text into the bytes that `Style.decode` reads. README.md has the notation.
 pub fn compile_style(text: Str) -> List<u8> fails NotationError { notation.compile(text) }
