@@ -6,6 +6,9 @@ import ./oscillator { Oscillator }
 // How many frames are mixed at a time, on the stack.
 const mix_size = 256
 
+// This leaves room for the whole band and a chord in the right hand before the limiter is heard.
+const volume = 0.65
+
 pub type Synth {
   rate: Rate,
   // The first frame that hasn't been rendered.
@@ -64,7 +67,7 @@ simd fn limit(mix: [F32], edit samples: [i16]) {
   require mix.size == samples.size
 
   for i in 0..mix.size {
-    level = mix[i].clamp(-1.5, 1.5)
+    level = (mix[i] * volume).clamp(-1.5, 1.5)
     rounded = level - level * level * level * (4.0 / 27.0)
     samples[i] = i16((rounded * 32_767.0).to_int_clamped(-32_767, 32_767))
   }
