@@ -31,7 +31,7 @@ pub type Chord = chords.Chord
 pub type Quality = chords.Quality
 pub type Interval = chords.Interval
 
-pub type Tempo = beat.Tempo
+pub type Tempo = notes.Tempo
 pub type Section = form.Section
 pub type Position = form.Position
 pub type Transport = form.Transport
@@ -209,7 +209,7 @@ fn Band.stop(edit self, at: Frame) {
 // Does everything that falls due before a frame. A chord that settles on a tick is read first.
 fn Band.run_until(edit self, until: Frame) {
   loop {
-    tick_at = if @form.is_running() { @clock.next_tick } else { until }
+    tick_at: Size = if @form.is_running() { @clock.next_tick } else { until }
     if @hand.settles_at() is some(at) and at <= tick_at and at < until {
       @read_chord(at)
     } else if tick_at < until {

@@ -212,3 +212,10 @@ test "a chord makes no band notes once the band has stopped" {
   events = band.hear([at(200, :stop)] + press_all(300, a_minor), 5000)
   expect score(events, :bass) == "200-36" and starts(events, :harmony) == ""
 }
+
+test "the last frame can be played" {
+  var band = new_band()
+  last = (1 << 55) - 1
+  inputs = [at(last, :start(:main)), at(last, :tap)] + press_all(last, c_major)
+  expect starts(band.hear(inputs, last + 1), :drums) == "{last}+36"
+}

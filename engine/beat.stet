@@ -1,22 +1,13 @@
 // The one clock that every part follows, and the tempo that the player taps.
 
-import ./notes { Frame, Rate }
-
-// As in MIDI's clock. It divides into both sixteenth notes and triplets.
-pub const ticks_per_beat = 24
-
-pub const min_tempo = 30
-pub const max_tempo = 300
-
-// Beats in a minute.
-pub type Tempo = Int where min_tempo <= it <= max_tempo
+import ./notes { Frame, Rate, Tempo, max_tempo, min_tempo, ticks_per_beat }
 
 // A tick is seldom a whole number of frames, so the clock carries the fraction, and never drifts.
 // The exact time of the next tick is next_tick + fraction / (tempo * ticks_per_beat).
 pub type BeatClock {
   pub readonly rate: Rate,
   pub readonly tempo: Tempo,
-  pub readonly next_tick: Frame = 0,
+  pub readonly next_tick: Size = 0,
   fraction: Size = 0,
 } where fraction < tempo * ticks_per_beat
 

@@ -3,7 +3,7 @@
 // A fill isn't a section. It's laid over the main pattern's drums while the count goes on beneath
 // it, so it has no way to move the barline.
 
-import ./beat { ticks_per_beat }
+import ./notes { ticks_per_beat }
 import ./style { Count, Drum, Step, Style }
 
 pub type Section = intro | main | ending

@@ -9,7 +9,7 @@ const press_wait_ms = 40
 // A hand lifts more slowly than it lands, and the keys that it leaves last aren't meant as a chord.
 const release_wait_ms = 120
 
-type Wait = idle | after_press(Frame) | after_release(Frame)
+type Wait = idle | after_press(Size) | after_release(Size)
 
 pub type Hand {
   rate: Rate,
@@ -40,7 +40,7 @@ pub fn Hand.forget(edit self) {
 }
 
 // Returns when `settle` should be called, if the keys have changed since it last was.
-pub fn Hand.settles_at(self) -> Frame? {
+pub fn Hand.settles_at(self) -> Size? {
   match @wait {
     :idle => none
     :after_press(at) | :after_release(at) => at

@@ -1,7 +1,7 @@
 // Compiles a style from text, so that nobody has to write its bytes by hand. README.md describes
 // the notation.
 
-import ./beat { Tempo }
+import ./notes { Tempo }
 import ./style { Count, Drum, Header, Step, Stroke, Tones }
 
 // Lines are counted from 1.

@@ -1,11 +1,21 @@
 // The units that every other module counts in, and the timed notes that the band returns.
 
-// A time, as a count of frames since the keyboard was switched on.
-pub type Frame = Size
+// A time, as a count of frames since the keyboard was switched on. The limit is over a thousand
+// years at the highest rate, and leaves room in a Size for a time that's due a little later.
+pub type Frame = Int where 0 <= it <= 1 << 55
 
 // Frames in a second. For audio it's the sample rate. A caller that only wants notes can count in
 // anything from milliseconds to microseconds.
 pub type Rate = Int where 1_000 <= it <= 1_000_000
+
+// As in MIDI's clock. It divides into both sixteenth notes and triplets.
+pub const ticks_per_beat = 24
+
+pub const min_tempo = 30
+pub const max_tempo = 300
+
+// Beats in a minute.
+pub type Tempo = Int where min_tempo <= it <= max_tempo
 
 // Keys and velocities are numbered as in MIDI, so middle C is 60.
 pub type Key = Int where 0 <= it <= 127

@@ -19,7 +19,7 @@
 must not panic
 
 import cursor { Cursor }
-import ./beat { Tempo, ticks_per_beat }
+import ./notes { Tempo, ticks_per_beat }
 
 const magic = "BB1"
 
