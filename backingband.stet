@@ -110,6 +110,8 @@ pub type Band {
 pub fn Band.new(take styles: List<Style>, options: Options = Options {}) -> Band {
   require not styles.is_empty()
 
+  claim result.history().is_empty() and result.voices.count == options.voices
+
   Band {
     split: options.split,
     hand: Hand.new(options.rate),
@@ -130,10 +132,28 @@ pub fn Band.transport(self) -> Transport { @form.transport }
 // Plays the frames from `now` up to but not including `until`, and leaves the result in `notes`.
 // The inputs have to be in order, and inside those frames. A call that fails changes nothing.
 pub fn Band.play(edit self, inputs: [TimedInput], until: Frame) fails PlayError {
+  claim fails == not (old self).accepts(inputs, until)
+  claim if fails {
+    identical(self, old self)
+  } else {
+    @history() == (old self).history() + @notes()
+  }
+
+  // No note is stopped twice or replaced without a stop, and all_off stops each one that's left.
+  claim notes.is_paired(@history())
+  claim if succeeds and inputs.last() is some(last) and last.input is :all_off {
+    every voice in 0..notes.max_voices { notes.sounding(@history(), voice) is none }
+  }
+
+  claim @voices.count == old @voices.count
+  claim every event in @notes() { event.voice < @voices.count }
+
   @check(inputs, until)
 
   @voices.clear_events()
-  for timed in inputs {
+  for index, timed in inputs {
+    invariant if index > 0 and inputs[index - 1].input is :all_off { @is_idle() and @is_silent() }
+
     @run_until(timed.at)
     @handle(timed.at, timed.input)
   }
@@ -145,7 +165,26 @@ pub fn Band.play(edit self, inputs: [TimedInput], until: Frame) fails PlayError 
 // Returns the notes that the latest `play` started and stopped, in order.
 pub fn Band.notes(self) -> [NoteEvent] { @voices.events }
 
+// Every event that the band has ever returned.
+spec fn Band.history(self) -> [NoteEvent] { @voices.earlier_events + @voices.events }
+
+spec fn Band.is_idle(self) -> Bool { not @form.is_running() and @hand.settles_at() is none }
+
+spec fn Band.is_silent(self) -> Bool {
+  every slot in @voices.playing { slot is none }
+}
+
+spec fn Band.accepts(self, inputs: [TimedInput], until: Int) -> Bool {
+  @now <= until and every i, timed in inputs {
+    @now <= timed.at < until
+      and (i == 0 or inputs[i - 1].at <= timed.at)
+      and not (timed.input is :select_style(chosen) and chosen >= @form.styles.size)
+  }
+}
+
 fn Band.check(self, inputs: [TimedInput], until: Frame) fails PlayError {
+  claim succeeds == @accepts(inputs, until)
+
   if until < @now { fail :until_is_past }
 
   var earliest = @now
@@ -159,6 +198,8 @@ fn Band.check(self, inputs: [TimedInput], until: Frame) fails PlayError {
 }
 
 fn Band.handle(edit self, at: Frame, input: Input) {
+  claim if input is :all_off { @is_idle() and @is_silent() }
+
   match input {
     :press(key, velocity) => @press(at, key, velocity)
     :release(key) => {
@@ -208,7 +249,11 @@ fn Band.stop(edit self, at: Frame) {
 
 // Does everything that falls due before a frame. A chord that settles on a tick is read first.
 fn Band.run_until(edit self, until: Frame) {
+  claim if (old self).is_idle() { identical(self, old self) }
+
   loop {
+    invariant if (old self).is_idle() { identical(self, old self) }
+
     tick_at: Size = if @form.is_running() { @clock.next_tick } else { until }
     if @hand.settles_at() is some(at) and at <= tick_at and at < until {
       @read_chord(at)

@@ -43,3 +43,18 @@ pub type Action = start | stop
 
 // A stop has the same voice and note as the start that it ends.
 pub data NoteEvent { at: Frame, action: Action, voice: Voice, note: Note }
+
+// What a voice is playing after these events.
+pub spec fn sounding(events: [NoteEvent], voice: Int) -> Note? {
+  last = events.last() else return none
+  if last.voice != voice { return sounding(events[..events.size - 1], voice) }
+  if last.action is :start { last.note } else { none }
+}
+
+// Whether each start is on a silent voice, and each stop ends the very note that its voice has.
+pub spec fn is_paired(events: [NoteEvent]) -> Bool {
+  last = events.last() else return true
+  before = events[..events.size - 1]
+  expected: Note? = if last.action is :start { none } else { last.note }
+  is_paired(before) and sounding(before, last.voice) == expected
+}

@@ -1,7 +1,9 @@
 // Shares a fixed number of voices among the parts. Every NoteEvent is made here, as a voice is
 // filled or emptied, so no other module can leave a note hanging or stop one twice.
 
-import ./notes { Action, Frame, Key, Note, NoteEvent, Part, Voice, VoiceCount, max_voices }
+import ./notes {
+  Action, Frame, Key, Note, NoteEvent, Part, Voice, VoiceCount, max_voices, is_paired, sounding,
+}
 
 pub type Voices {
   pub readonly count: VoiceCount,
@@ -10,11 +12,21 @@ pub type Voices {
   changed_at: [Frame; max_voices] = [0; max_voices],
   // What has happened since the last call of `clear_events`.
   pub readonly events: List<NoteEvent> = [],
+  pub readonly earlier_events: ProofOnly<List<NoteEvent>> = proof_only([]),
 }
+  claim is_paired(@earlier_events + @events)
+  claim every voice in 0..max_voices {
+    @playing[voice] == sounding(@earlier_events + @events, voice)
+  }
+  claim every voice in @count..max_voices { @playing[voice] is none }
+  claim every event in @events { event.voice < @count }
 
 pub fn Voices.new(count: VoiceCount) -> Voices { Voices { count } }
 
-pub fn Voices.clear_events(edit self) { @events.clear() }
+pub fn Voices.clear_events(edit self) {
+  @earlier_events = proof_only(@earlier_events + @events)
+  @events.clear()
+}
 
 pub fn Voices.is_playing(self, part: Part, key: Key) -> Bool {
   @playing.any(slot => slot is some(note) and note.part == part and note.key == key)
@@ -38,9 +50,18 @@ pub fn Voices.stop(edit self, at: Frame, part: Part, key: Key) {
 }
 
 pub fn Voices.stop_where(edit self, at: Frame, should_stop: pure fn(Note) -> Bool) {
+  claim every voice in 0..max_voices { @playing[voice] == kept(old @playing[voice], should_stop) }
+
   for voice in 0..@count {
+    invariant every done in 0..voice { @playing[done] == kept(old @playing[done], should_stop) }
+    invariant every left in voice..max_voices { @playing[left] == old @playing[left] }
+
     if @playing[voice] is some(note) and should_stop(note) { @silence(at, voice) }
   }
+}
+
+spec fn kept(slot: Note?, should_stop: pure fn(Note) -> Bool) -> Note? {
+  if slot is some(note) and should_stop(note) { none } else { slot }
 }
 
 fn Voices.silence(edit self, at: Frame, voice: Voice) {
