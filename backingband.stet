@@ -145,6 +145,11 @@ pub fn Band.play(edit self, inputs: [TimedInput], until: Frame) fails PlayError 
     every voice in 0..notes.max_voices { notes.sounding(@history(), voice) is none }
   }
 
+  // Only the player's keys and all_off start or stop a melody note.
+  claim if succeeds and inputs.all(timed => not touches_keys(timed.input)) {
+    @voices.melody_events() == 0
+  }
+
   claim @voices.count == old @voices.count
   claim every event in @notes() { event.voice < @voices.count }
 
@@ -167,6 +172,8 @@ pub fn Band.notes(self) -> [NoteEvent] { @voices.events }
 
 // Every event that the band has ever returned.
 spec fn Band.history(self) -> [NoteEvent] { @voices.earlier_events + @voices.events }
+
+spec fn touches_keys(input: Input) -> Bool { input is :press(_, _) | :release(_) | :all_off }
 
 spec fn Band.is_idle(self) -> Bool { not @form.is_running() and @hand.settles_at() is none }
 
@@ -199,6 +206,7 @@ fn Band.check(self, inputs: [TimedInput], until: Frame) fails PlayError {
 
 fn Band.handle(edit self, at: Frame, input: Input) {
   claim if input is :all_off { @is_idle() and @is_silent() }
+  claim if not touches_keys(input) { @voices.melody_events() == (old @voices).melody_events() }
 
   match input {
     :press(key, velocity) => @press(at, key, velocity)
@@ -250,6 +258,7 @@ fn Band.stop(edit self, at: Frame) {
 // Does everything that falls due before a frame. A chord that settles on a tick is read first.
 fn Band.run_until(edit self, until: Frame) {
   claim if (old self).is_idle() { identical(self, old self) }
+  claim @voices.melody_events() == (old @voices).melody_events()
 
   loop {
     invariant if (old self).is_idle() { identical(self, old self) }
@@ -266,6 +275,8 @@ fn Band.run_until(edit self, until: Frame) {
 }
 
 fn Band.read_chord(edit self, at: Frame) {
+  claim @voices.melody_events() == (old @voices).melody_events()
+
   chord = @hand.settle() else return
   if @form.transport is :waiting_for_chord(section) { @start(at, section) }
   if @chord == chord { return }
@@ -276,6 +287,8 @@ fn Band.read_chord(edit self, at: Frame) {
 }
 
 fn Band.tick(edit self, at: Frame) {
+  claim @voices.melody_events() == (old @voices).melody_events()
+
   @clock.advance()
   @form.advance()
   if not @form.is_running() { return @stop(at) }
@@ -289,6 +302,8 @@ fn Band.tick(edit self, at: Frame) {
 // Old notes end before new ones start, and the parts start in order of rank, so that no note takes
 // a voice only to lose it on the same tick.
 fn Band.play_step(edit self, at: Frame, step: Step) {
+  claim @voices.melody_events() == (old @voices).melody_events()
+
   ticks = @form.ticks_per_step()
   is_on_beat = @form.is_on_beat()
   if step.bass is some(stroke) { @bass.begin(edit @voices, at, stroke, ticks, is_on_beat) }

@@ -23,6 +23,8 @@ pub type Voices {
 
 pub fn Voices.new(count: VoiceCount) -> Voices { Voices { count } }
 
+pub spec fn Voices.melody_events(self) -> Int { @events.count(event => event.note.part is :melody) }
+
 pub fn Voices.clear_events(edit self) {
   @earlier_events = proof_only(@earlier_events + @events)
   @events.clear()
@@ -34,6 +36,13 @@ pub fn Voices.is_playing(self, part: Part, key: Key) -> Bool {
 
 // Starts a note, unless every voice is playing something more important.
 pub fn Voices.start(edit self, at: Frame, note: Note) {
+  // The player is always heard, and no other part's note starts or stops one of theirs.
+  claim if note.part is :melody {
+    @events.last() is some(last) and last.action is :start and last.note == note and last.at == at
+  } else {
+    @melody_events() == (old self).melody_events()
+  }
+
   // A part never has one key down twice, since a MIDI instrument couldn't tell the two apart.
   @stop(at, note.part, note.key)
 
@@ -46,11 +55,16 @@ pub fn Voices.start(edit self, at: Frame, note: Note) {
 
 // Does nothing if the note never got a voice, or has lost it.
 pub fn Voices.stop(edit self, at: Frame, part: Part, key: Key) {
+  claim if part is not :melody { @melody_events() == (old self).melody_events() }
+
   @stop_where(at, note => note.part == part and note.key == key)
 }
 
 pub fn Voices.stop_where(edit self, at: Frame, should_stop: pure fn(Note) -> Bool) {
   claim every voice in 0..max_voices { @playing[voice] == kept(old @playing[voice], should_stop) }
+  claim if every note: Note { note.part is not :melody or not should_stop(note) } {
+    @melody_events() == (old self).melody_events()
+  }
 
   for voice in 0..@count {
     invariant every done in 0..voice { @playing[done] == kept(old @playing[done], should_stop) }
@@ -65,6 +79,10 @@ spec fn kept(slot: Note?, should_stop: pure fn(Note) -> Bool) -> Note? {
 }
 
 fn Voices.silence(edit self, at: Frame, voice: Voice) {
+  claim if not (old @playing[voice] is some(note) and note.part is :melody) {
+    @melody_events() == (old self).melody_events()
+  }
+
   note = @playing[voice].take() else return
   @changed_at[voice] = at
   @events.push(NoteEvent { at, action: :stop, voice, note })
@@ -72,6 +90,8 @@ fn Voices.silence(edit self, at: Frame, voice: Voice) {
 
 // Returns the voice that has been free for longest, so that the others' last notes can die away.
 fn Voices.free_voice(self) -> Voice? {
+  claim if result is some(voice) { @playing[voice] is none } else { @playing[0] is not none }
+
   var best: Voice? = none
   for voice in 0..@count {
     if @playing[voice] is not none { continue }
@@ -85,6 +105,12 @@ fn Voices.free_voice(self) -> Voice? {
 // Returns the voice with the oldest note of the lowest part, unless that part outranks the taker.
 // A tie goes by key, since a voice's number depends on what the other parts have played.
 fn Voices.voice_to_take(self, at: Frame, taker: Part) -> Voice? {
+  claim if result is some(voice) {
+    @playing[voice] is some(note) and note.part.rank <= taker.rank
+  }
+
+  claim if taker is :melody and @playing[0] is not none { result is not none }
+
   var best: Voice? = none, best_cost = (0, 0, 0)
   for voice in 0..@count {
     note = @playing[voice] else continue
