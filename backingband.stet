@@ -205,6 +205,9 @@ fn Band.check(self, inputs: [TimedInput], until: Frame) fails PlayError {
 }
 
 fn Band.handle(edit self, at: Frame, input: Input) {
+  claim @chord == old @chord
+  claim if input is :fill { identical(self, Band { ..old self, form: @form }) }
+  claim if input is :fill { @form.is_in_step_with(old @form) }
   claim if input is :all_off { @is_idle() and @is_silent() }
   claim if not touches_keys(input) { @voices.melody_events() == (old @voices).melody_events() }
 
@@ -258,6 +261,7 @@ fn Band.stop(edit self, at: Frame) {
 // Does everything that falls due before a frame. A chord that settles on a tick is read first.
 fn Band.run_until(edit self, until: Frame) {
   claim if (old self).is_idle() { identical(self, old self) }
+  claim @chord == old @chord or (@chord is not none and @chord == (old @hand).chord())
   claim @voices.melody_events() == (old @voices).melody_events()
 
   loop {
@@ -275,6 +279,13 @@ fn Band.run_until(edit self, until: Frame) {
 }
 
 fn Band.read_chord(edit self, at: Frame) {
+  // Keys that aren't a chord change nothing but the wait for them, and a chord is always taken up.
+  claim if (old @hand).chord() is some(held) {
+    @chord == held
+  } else {
+    identical(self, Band { ..old self, hand: @hand })
+  }
+
   claim @voices.melody_events() == (old @voices).melody_events()
 
   chord = @hand.settle() else return

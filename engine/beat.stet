@@ -13,12 +13,17 @@ pub type BeatClock {
 
 pub fn BeatClock.new(rate: Rate, tempo: Tempo) -> BeatClock { BeatClock { rate, tempo } }
 
+// The next tick's time, in frames multiplied by the ticks in a minute.
+spec fn BeatClock.exact_time(self) -> Int { @next_tick * @tempo * ticks_per_beat + @fraction }
+
 pub fn BeatClock.restart(edit self, at: Frame) {
   @next_tick = at
   @fraction = 0
 }
 
 pub fn BeatClock.advance(edit self) {
+  claim @tempo == old @tempo and @exact_time() == (old self).exact_time() + 60 * @rate
+
   ticks_per_minute = @tempo * ticks_per_beat
   length = @fraction + @rate * 60
   @next_tick += length / ticks_per_minute

@@ -64,8 +64,31 @@ pub fn Form.select_style(edit self, index: Size) {
   if @transport is not :playing(_) { @style = index }
 }
 
+// Whether two forms differ only in their fills.
+pub spec fn Form.is_in_step_with(self, other: Form) -> Bool {
+  identical(@styles, other.styles)
+    and @style == other.style
+    and @next_style == other.next_style
+    and @transport == other.transport
+    and @is_ending_asked == other.is_ending_asked
+}
+
+// This is only here for its claim: whatever their fills are doing, two forms that are in step stay
+// so.
+pub fn advance_both(edit one: Form, edit other: Form) {
+  claim if (old one).is_in_step_with(old other) { one.is_in_step_with(other) }
+
+  one.advance()
+  other.advance()
+}
+
 // Moves on by one tick. The band stops when the ending runs out.
 pub fn Form.advance(edit self) {
+  // No bar is cut short or stretched.
+  claim if old @transport is :playing(last) and @transport is :playing(next) {
+    next.tick == if last.tick + 1 < (old self).ticks_per_bar() { last.tick + 1 } else { 0 }
+  }
+
   match @transport {
     :stopped | :waiting_for_chord(_) => {}
     :starting(section) => @transport = :playing(Position { section, bar: 0, tick: 0 })

@@ -11,6 +11,8 @@ const lowest_harmony_key = 52  // E3
 
 // The bass's tones are the fifth below, the root, third, fifth and top note, and the octave.
 pub fn bass_key(chord: Chord, tone: Tone) -> Key {
+  claim is_in_chord(result, chord)
+
   root = lowest_bass_root + (chord.root - lowest_bass_root).floor_mod(12)
   root + match tone {
     0 => chord.quality.fifth - 12
@@ -25,8 +27,18 @@ pub fn bass_key(chord: Chord, tone: Tone) -> Key {
 // The harmony's tones are the chord's notes, counted up from a fixed key. So a change of chord
 // picks a nearby inversion, and a note that two chords share usually stays where it is.
 pub fn harmony_key(chord: Chord, tone: Tone) -> Key {
+  claim is_in_chord(result, chord)
+
   octave = chords.rotate_down(chord.notes(), lowest_harmony_key % 12)
   var above = octave | (octave << 12)
   for _ in 0..tone { above &= above -% 1 }
   lowest_harmony_key + above.trailing_zeros()
+}
+
+spec fn is_in_chord(key: Int, chord: Chord) -> Bool {
+  above_root = (key - chord.root).floor_mod(12)
+  above_root == 0
+    or above_root == chord.quality.third
+    or above_root == chord.quality.fifth
+    or above_root == chord.quality.top
 }
