@@ -261,11 +261,12 @@ fn Band.stop(edit self, at: Frame) {
 // Does everything that falls due before a frame. A chord that settles on a tick is read first.
 fn Band.run_until(edit self, until: Frame) {
   claim if (old self).is_idle() { identical(self, old self) }
-  claim @chord == old @chord or (@chord is not none and @chord == (old @hand).chord())
+  claim if (old @hand).chord() is none { @chord == old @chord }
   claim @voices.melody_events() == (old @voices).melody_events()
 
   loop {
     invariant if (old self).is_idle() { identical(self, old self) }
+    invariant if (old @hand).chord() is none { @hand.chord() is none and @chord == old @chord }
 
     tick_at: Size = if @form.is_running() { @clock.next_tick } else { until }
     if @hand.settles_at() is some(at) and at <= tick_at and at < until {
@@ -283,12 +284,12 @@ fn Band.read_chord(edit self, at: Frame) {
   claim if (old @hand).chord() is some(held) {
     @chord == held
   } else {
-    identical(self, Band { ..old self, hand: @hand })
+    identical(self, Band { ..old self, hand: @hand }) and @hand.chord() is none
   }
 
   claim @voices.melody_events() == (old @voices).melody_events()
 
-  chord = @hand.settle() else return
+  chord = @hand.settle(at) else return
   if @form.transport is :waiting_for_chord(section) { @start(at, section) }
   if @chord == chord { return }
 

@@ -103,6 +103,17 @@ test "a chord is found even if it overlaps the last one" {
   expect chords_heard(both + release_all(360, [52, 55])) == "40:C 480:F"
 }
 
+test "a quick stab counts, though its first finger is up before the wait is over" {
+  stab = press_all(0, [48]) + press_all(30, [52, 55, 58]) + release_all(60, [48])
+  expect chords_heard(stab + release_all(90, [52, 55, 58])) == "70:C7"
+  expect chords_heard(press_all(0, c_major) + release_all(0, c_major)) == "40:C"
+}
+
+test "a key that's only brushed doesn't stay in the chord" {
+  expect chords_heard(press_all(0, [48, 49, 52, 55]) + release_all(20, [49])) == "40:C"
+  expect chords_heard(press_all(0, [48, 52, 55, 57]) + release_all(20, [57])) == "40:C6 160:C"
+}
+
 test "the melody has no say in the chord" {
   melody = press_all(20, [60, 70]) + release_all(200, [60])
   expect chords_heard(press_all(0, c_major) + melody) == "40:C"

@@ -1,5 +1,6 @@
 // Follows the keys under the left hand, and waits for them to settle before it reads a chord.
 
+import arrays
 import ./chords { Chord, NoteMask, bit_of }
 import ./notes { Frame, Key, Rate }
 
@@ -11,31 +12,39 @@ const release_wait_ms = 120
 
 type Wait = idle | after_press(Size) | after_release(Size)
 
+// There's a mask for each octave.
+type Keys = [NoteMask; 11]
+
+const no_keys: Keys = [0; 11]
+
 pub type Hand {
   rate: Rate,
-  // The keys that are down, with a mask for each octave.
-  octaves: [NoteMask; 11] = [0; 11],
+  held: Keys = no_keys,
+  // The keys that have gone down during this wait, even if they've come up again.
+  struck: Keys = no_keys,
   wait: Wait = :idle,
 }
 
 pub fn Hand.new(rate: Rate) -> Hand { Hand { rate } }
 
 pub fn Hand.press(edit self, at: Frame, key: Key) {
-  @octaves[key / 12] |= bit_of(key)
+  @held[key / 12] |= bit_of(key)
+  @struck[key / 12] |= bit_of(key)
   @wait = :after_press(at + @rate * press_wait_ms / 1000)
 }
 
 pub fn Hand.release(edit self, at: Frame, key: Key) {
-  if @octaves[key / 12] & bit_of(key) == 0 { return }
-  @octaves[key / 12] ^= bit_of(key)
+  if @held[key / 12] & bit_of(key) == 0 { return }
+  @held[key / 12] ^= bit_of(key)
 
   // Letting go of the last chord mustn't delay the one that's just been pressed.
   if @wait is :after_press(_) { return }
-  @wait = :after_release(at + @rate * release_wait_ms / 1000)
+  @wait = @release_wait(at)
 }
 
 pub fn Hand.forget(edit self) {
-  @octaves = [0; 11]
+  @held = no_keys
+  @struck = no_keys
   @wait = :idle
 }
 
@@ -48,18 +57,35 @@ pub fn Hand.settles_at(self) -> Size? {
 }
 
 // Ends the wait, and returns the chord that the keys make, if any.
-pub fn Hand.settle(edit self) -> Chord? {
-  @wait = :idle
-  @chord()
+pub fn Hand.settle(edit self, at: Frame) -> Chord? {
+  claim result == (old self).chord()
+  claim if result is none { @chord() is none }
+
+  chord = @chord()
+
+  // If a key was only brushed, the keys that stay down get the last word.
+  @wait = if @held_or_struck() == @held { :idle } else { @release_wait(at) }
+  @struck = no_keys
+  prove @held_or_struck() == @held
+  chord
 }
 
-pub fn Hand.chord(self) -> Chord? {
-  var held: NoteMask = 0, lowest_octave: NoteMask = 0
-  for octave in reverse @octaves {
-    held |= octave
+// A quick stab counts as a chord even though its keys are already up.
+pub fn Hand.chord(self) -> Chord? { chord_of(@held_or_struck()) else chord_of(@held) }
+
+fn Hand.held_or_struck(self) -> Keys { arrays.filled_by(octave => @held[octave] | @struck[octave]) }
+
+fn Hand.release_wait(self, at: Frame) -> Wait {
+  :after_release(at + @rate * release_wait_ms / 1000)
+}
+
+fn chord_of(keys: Keys) -> Chord? {
+  var all_octaves: NoteMask = 0, lowest_octave: NoteMask = 0
+  for octave in reverse keys {
+    all_octaves |= octave
     if octave != 0 { lowest_octave = octave }
   }
 
   if lowest_octave == 0 { return none }
-  chords.recognize(held, lowest_octave.trailing_zeros())
+  chords.recognize(all_octaves, lowest_octave.trailing_zeros())
 }
