@@ -1,6 +1,8 @@
 // Tries the rules in NOTES.md on long, random performances, seeing only what a caller would.
 
-import backingband { Band, Chord, Input, Note, NoteEvent, Options, Part, TimedInput, VoiceCount }
+import backingband {
+  Style, compile_style, Band, Chord, Input, Note, NoteEvent, Options, Part, TimedInput, VoiceCount,
+}
 import random
 import ../styles
 
@@ -146,4 +148,24 @@ test "the bass and harmony stay in the chord, and stop with the band" (
       expect note.part == :melody or band.transport() is :playing(_)
     }
   }
+}
+
+// Every instrument plays on every step, as finely or as coarsely as the format allows.
+fn busy_style(beats: Int, steps: Int) -> Style {
+  drums = ["kick", "snare", "rim", "hat", "open_hat", "low_tom", "high_tom", "crash"]
+    .map(drum => "{drum} {"X".repeat(beats * steps)}\n")
+    .join("")
+  all = "{drums}bass {"8".repeat(beats * steps)}\nharmony {"x".repeat(beats * steps)}\n"
+  text =
+    "tempo 300\nbeats {beats}\nsteps {steps}\nintro\n{all}main\n{all}fill\n{drums}ending\n{all}"
+  Style.decode(compile_style(text))
+}
+
+test "notes pair up across changes between extreme styles" {
+  extremes = [busy_style(1, 1), busy_style(1, 24), busy_style(7, 3), busy_style(255, 24)]
+  var band = Band.new(extremes, Options { rate: 1000, voices: each(1, 5, 32) })
+  band.play(performance(each(1, 2, 3, 4)), length)
+  var sounding = Map<Int, Note>()
+  follow(edit sounding, band.notes())
+  expect sounding.is_empty() and band.notes().size > 50
 }
