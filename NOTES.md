@@ -16,3 +16,19 @@ SPEC.md is a short brief, so these were decided without its owner.
 5. No more notes sound at once than there are voices.
 6. The bass and harmony play the chord that I gave them.
 7. A style that's cut short or malformed is refused, and never crashes the keyboard.
+
+## Other rules
+- A chord is read 40 ms after the last key goes down, and counts keys that have already come up again. If they spoil it, the keys that are still down are tried alone.
+- Lifting fingers only changes the chord if the keys that are left make one, and stay as they are for 120 ms.
+- A chord needs three different notes. If it has two names, as C6 and Am7 do, the lowest key is the root where it can be, and otherwise the name that README.md lists first wins.
+- The chord stays when the hand lifts, and when the band stops. Until the first one, only the drums play.
+- When the chord changes, bass and harmony notes move to it at once, and those that it shares are held. One that's within a 24th of a beat of its end is just stopped.
+- While the band is stopped, and isn't waiting for a chord, the left hand's keys sound as melody too.
+- When voices run out, the melody outranks the bass, then the drums, then the harmony. A note takes the oldest voice of the lowest part that doesn't outrank it, and otherwise isn't played.
+- A key that's pressed again while it's sounding is stopped and started again. Releasing a key that isn't down does nothing.
+- A start is ignored while the band is playing, even in its ending.
+- A fill only plays in the main pattern. One that's asked for in a bar's last beat takes the whole next bar. The bar after a fill, and the main pattern's first bar after the intro, open with a crash.
+- An intro or an ending that has begun is finished in its own style. A new style starts from its first bar.
+- Choosing a style sets the tempo to the style's, unless the band is playing.
+- The tapped tempo is the average of the last five taps, to the nearest whole beat a minute. A tap within 0.2 s of the last is ignored, and a pause of over 2 s starts the count again.
+- In the audio, a stopped note fades briefly, a pitch above half the rate is silent, and a loud mix is rounded off.

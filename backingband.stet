@@ -1,4 +1,5 @@
-// A home keyboard's backing band.
+// A home keyboard's backing band. A Band takes timed inputs and returns timed notes, and a Synth
+// turns those into audio. README.md has an example.
 
 pub module
 
