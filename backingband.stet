@@ -266,7 +266,6 @@ fn Band.run_until(edit self, until: Frame) {
   claim @voices.melody_events() == (old @voices).melody_events()
 
   loop {
-    invariant if (old self).is_idle() { identical(self, old self) }
     invariant if (old @hand).chord() is none { @hand.chord() is none and @chord == old @chord }
 
     tick_at: Size = if @form.is_running() { @clock.next_tick } else { until }

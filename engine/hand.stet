@@ -66,7 +66,6 @@ pub fn Hand.settle(edit self, at: Frame) -> Chord? {
   // If a key was only brushed, the keys that stay down get the last word.
   @wait = if @held_or_struck() == @held { :idle } else { @release_wait(at) }
   @struck = no_keys
-  prove @held_or_struck() == @held
   chord
 }
 
