@@ -1,6 +1,5 @@
 // Follows the keys under the left hand, and waits for them to settle before it reads a chord.
 
-import arrays
 import ./chords { Chord, NoteMask, bit_of }
 import ./notes { Frame, Key, Rate }
 
@@ -72,7 +71,13 @@ pub fn Hand.settle(edit self, at: Frame) -> Chord? {
 // A quick stab counts as a chord even though its keys are already up.
 pub fn Hand.chord(self) -> Chord? { chord_of(@held_or_struck()) else chord_of(@held) }
 
-fn Hand.held_or_struck(self) -> Keys { arrays.filled_by(octave => @held[octave] | @struck[octave]) }
+fn Hand.held_or_struck(self) -> Keys {
+  claim every octave in 0..result.size { result[octave] == @held[octave] | @struck[octave] }
+
+  var keys = @held
+  for octave in 0..keys.size { keys[octave] |= @struck[octave] }
+  keys
+}
 
 fn Hand.release_wait(self, at: Frame) -> Wait {
   :after_release(at + @rate * release_wait_ms / 1000)

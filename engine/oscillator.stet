@@ -1,7 +1,6 @@
 // One voice's sound. It's made in chunks of a fixed size, counted from the start of its note, so
 // the inner loop is all vector arithmetic and the sound doesn't depend on the caller's block size.
 
-import arrays
 import random
 import ./notes { Note, Rate }
 import ./patches { Curve, patch_for }
@@ -145,7 +144,13 @@ inline fn sine(cycles: F32) -> F32 {
   parabola * (0.775 + 0.225 * parabola.abs())
 }
 
-const frame_numbers: [F32; chunk_size] = arrays.filled_by(i => F32(i))
+const frame_numbers: [F32; chunk_size] = count_frames()
+
+fn count_frames() -> [F32; chunk_size] {
+  var numbers = [F32(0.0); chunk_size]
+  for i in 0..chunk_size { numbers[i] = F32(i) }
+  numbers
+}
 
 // Differences of white noise, which keeps the hiss and takes out the rumble.
 const noise_table: [F32; 4096 + chunk_size] = make_noise()
