@@ -230,3 +230,16 @@ test "the last frame can be played" {
   inputs = [at(last, :start(:main)), at(last, :tap)] + press_all(last, c_major)
   expect starts(band.hear(inputs, last + 1), :drums) == "{last}+36"
 }
+
+test "a damaged style that still loads can be played to its end" {
+  var bytes = compile_style(march)
+  bytes[each(0..bytes.size)] ^= u8(1) << each(0..8)
+  damaged = Style.decode(bytes) catch _ { return }
+  var band = Band.new([damaged], Options { rate: 1000 })
+  inputs = [at(0, :start(:intro)), at(0, :set_tempo(100))]
+    + press_all(0, c_major)
+    + [at(1300, :fill), at(2500, :ending)]
+  events = band.hear(inputs, 4801)
+  expect band.transport() == :stopped
+  expect 2 * events.count(event => event.action == :start) == events.size
+}

@@ -3,8 +3,10 @@
 // A fill isn't a section. It's laid over the main pattern's drums while the count goes on beneath
 // it, so it has no way to move the barline.
 
+must not panic
+
 import ./notes { ticks_per_beat }
-import ./style { Count, Drum, Step, Style }
+import ./style { Count, Drum, Header, Step, Style }
 
 pub type Section = intro | main | ending
 
@@ -12,6 +14,10 @@ pub type Section = intro | main | ending
 pub data Position { section: Section, bar: Size, tick: Size }
 
 pub fn Position.beat(self) -> Size { @tick / ticks_per_beat }
+
+spec fn Position.is_inside(self, header: Header) -> Bool {
+  @bar < bars_in(header, @section) and @tick < ticks_per_beat * header.beats_per_bar
+}
 
 // While the band is playing, the position is that of its latest tick.
 pub type Transport = stopped | waiting_for_chord(Section) | starting(Section) | playing(Position)
@@ -27,6 +33,8 @@ pub type Form {
   // Whether this bar follows the intro or a fill, and so opens with a cymbal.
   has_crash: Bool = false,
 } where style < styles.size and next_style < styles.size
+  // The place is always inside the style that's in use, even just after a change of style.
+  claim if @transport is :playing(position) { position.is_inside(@styles[@style].header) }
 
 pub fn Form.new(take styles: List<Style>) -> Form {
   require not styles.is_empty()
@@ -118,7 +126,10 @@ fn Form.cross_barline(edit self, last: Position) {
 
 fn Form.bar_after(self, last: Position) -> (Section, Size)? {
   if @is_ending_asked and last.section is not :ending { return (:ending, 0) }
-  if last.bar + 1 < @bars_in(last.section) { return (last.section, last.bar + 1) }
+  if last.bar + 1 < bars_in(@styles[@style].header, last.section) {
+    return (last.section, last.bar + 1)
+  }
+
   if last.section is :ending { none } else { (:main, 0) }
 }
 
@@ -149,8 +160,7 @@ pub fn Form.ticks_per_step(self) -> Size { ticks_per_beat / @styles[@style].head
 
 pub fn Form.ticks_per_bar(self) -> Size { ticks_per_beat * @styles[@style].header.beats_per_bar }
 
-fn Form.bars_in(self, section: Section) -> Count {
-  header = @styles[@style].header
+fn bars_in(header: Header, section: Section) -> Count {
   match section {
     :intro => header.intro_bars
     :main => header.main_bars

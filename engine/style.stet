@@ -72,6 +72,12 @@ pub type Style {
   internal readonly ending: List<Step>,
   internal readonly fill: List<Step>,
 }
+  // Every step begins on a tick, and each section has just the steps that the header gives it.
+  claim ticks_per_beat % @header.steps_per_beat == 0
+  claim @intro.size == @header.intro_bars * @header.steps_per_bar()
+  claim @main.size == @header.main_bars * @header.steps_per_bar()
+  claim @ending.size == @header.ending_bars * @header.steps_per_bar()
+  claim @fill.size == @header.steps_per_bar()
 
 pub fn Style.tempo(self) -> Tempo { @header.tempo }
 
