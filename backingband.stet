@@ -3,6 +3,9 @@
 
 pub module
 
+must only panic explicitly
+must terminate
+
 import ./engine/beat { BeatClock, Taps }
 import ./engine/chords
 import ./engine/drummer { Drummer }
@@ -133,6 +136,8 @@ pub fn Band.transport(self) -> Transport { @form.transport }
 // Plays the frames from `now` up to but not including `until`, and leaves the result in `notes`.
 // The inputs have to be in order, and inside those frames. A call that fails changes nothing.
 pub fn Band.play(edit self, inputs: [TimedInput], until: Frame) fails PlayError {
+  claim never panics
+  claim terminates
   claim fails == not (old self).accepts(inputs, until)
   claim if fails {
     identical(self, old self)
@@ -206,6 +211,8 @@ fn Band.check(self, inputs: [TimedInput], until: Frame) fails PlayError {
 }
 
 fn Band.handle(edit self, at: Frame, input: Input) {
+  proved require if input is :select_style(index) { index < @form.styles.size }
+
   claim @chord == old @chord
   claim if input is :fill { identical(self, Band { ..old self, form: @form }) }
   claim if input is :fill { @form.is_in_step_with(old @form) }
@@ -266,6 +273,7 @@ fn Band.run_until(edit self, until: Frame) {
   claim @voices.melody_events() == (old @voices).melody_events()
 
   loop {
+    decreases (@hand.readings_left(), max(0, until - @clock.next_tick))
     invariant if (old @hand).chord() is none { @hand.chord() is none and @chord == old @chord }
 
     tick_at: Size = if @form.is_running() { @clock.next_tick } else { until }
@@ -287,6 +295,10 @@ fn Band.read_chord(edit self, at: Frame) {
     identical(self, Band { ..old self, hand: @hand }) and @hand.chord() is none
   }
 
+  claim if (old @hand).settles_at() is not none {
+    @hand.readings_left() < (old @hand).readings_left()
+  }
+
   claim @voices.melody_events() == (old @voices).melody_events()
 
   chord = @hand.settle(at) else return
@@ -299,6 +311,10 @@ fn Band.read_chord(edit self, at: Frame) {
 }
 
 fn Band.tick(edit self, at: Frame) {
+  proved require @form.is_running() and at == @clock.next_tick
+
+  claim @clock.next_tick > old @clock.next_tick
+  claim @hand.readings_left() == (old @hand).readings_left()
   claim @voices.melody_events() == (old @voices).melody_events()
 
   @clock.advance()

@@ -1,6 +1,6 @@
 // The one clock that every part follows, and the tempo that the player taps.
 
-import ./notes { Frame, Rate, Tempo, max_tempo, min_tempo, ticks_per_beat }
+import ./notes { Frame, Rate, Tempo, max_frame, max_tempo, min_tempo, ticks_per_beat }
 
 // A tick is seldom a whole number of frames, so the clock carries the fraction, and never drifts.
 // The exact time of the next tick is next_tick + fraction / (tempo * ticks_per_beat).
@@ -22,7 +22,10 @@ pub fn BeatClock.restart(edit self, at: Frame) {
 }
 
 pub fn BeatClock.advance(edit self) {
+  require @next_tick <= max_frame
+
   claim @tempo == old @tempo and @exact_time() == (old self).exact_time() + 60 * @rate
+  claim @next_tick > old @next_tick
 
   ticks_per_minute = @tempo * ticks_per_beat
   length = @fraction + @rate * 60
@@ -44,6 +47,10 @@ pub type Taps {
   times: [Frame; taps_averaged] = [0; taps_averaged],
   count: Size = 0,
 } where count <= taps_averaged
+  // Each gap between two taps is one beat at a tempo that's in range, so their average is too.
+  claim every i in 1..@count {
+    (@times[i - 1] - @times[i]) * min_tempo <= @rate * 60 <= (@times[i - 1] - @times[i]) * max_tempo
+  }
 
 pub fn Taps.new(rate: Rate) -> Taps { Taps { rate } }
 

@@ -42,3 +42,15 @@ test "any taps give a tempo in range" (rate: Rate, gaps: List<u8>) {
     if taps.tap(at) is some(tempo) { expect 30 <= tempo <= 300 }
   }
 }
+
+test "the slowest and fastest taps are at the ends of the range, at any rate" (rate: Rate) {
+  var slow = Taps.new(rate), fast = Taps.new(rate)
+  expect slow.tap(0) is none and fast.tap(0) is none
+  for count in 1..8 {
+    expect slow.tap(count * 2 * rate) == 30
+    expect fast.tap(count * rate.ceil_div(5) - 1) is none
+
+    // A fifth of a second is rounded up to a whole frame.
+    expect fast.tap(count * rate.ceil_div(5)) is some(299 | 300)
+  }
+}

@@ -156,7 +156,7 @@ pub fn Form.step(self) -> Step? {
   step
 }
 
-pub fn Form.ticks_per_step(self) -> Size { ticks_per_beat / @styles[@style].header.steps_per_beat }
+pub fn Form.ticks_per_step(self) -> Count { ticks_per_beat / @styles[@style].header.steps_per_beat }
 
 pub fn Form.ticks_per_bar(self) -> Size { ticks_per_beat * @styles[@style].header.beats_per_bar }
 

@@ -23,6 +23,7 @@ pub type Hand {
   struck: Keys = no_keys,
   wait: Wait = :idle,
 }
+  claim @wait is :after_press(_) or @struck == no_keys
 
 pub fn Hand.new(rate: Rate) -> Hand { Hand { rate } }
 
@@ -55,15 +56,26 @@ pub fn Hand.settles_at(self) -> Size? {
   }
 }
 
+// How many more times the keys will be read, at most, if they stay as they are.
+pub fn Hand.readings_left(self) -> Size {
+  if @wait is :idle { 0 } else if @wait is :after_release(_) { 1 } else { 2 }
+}
+
 // Ends the wait, and returns the chord that the keys make, if any.
 pub fn Hand.settle(edit self, at: Frame) -> Chord? {
   claim result == (old self).chord()
   claim if result is none { @chord() is none }
+  claim if (old self).settles_at() is not none { @readings_left() < (old self).readings_left() }
 
   chord = @chord()
 
   // If a key was only brushed, the keys that stay down get the last word.
-  @wait = if @held_or_struck() == @held { :idle } else { @release_wait(at) }
+  @wait = if @wait is :after_release(_) or @held_or_struck() == @held {
+    :idle
+  } else {
+    @release_wait(at)
+  }
+
   @struck = no_keys
   chord
 }

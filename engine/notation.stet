@@ -53,13 +53,15 @@ fn Reader.new(text: Str) -> Reader {
   for index, line in all_lines {
     content = line.cut('#').0.trim()
     word = content.words().first() else continue
-    lines.push_back(Line { number: index + 1, word, rest: content[word.size..].trim() })
+    lines.push_back(Line { number: index + 1, word, rest: content.trim_prefix(word).trim() })
   }
 
   Reader { lines, end: Line { number: all_lines.size + 1, word: "", rest: "" } }
 }
 
 fn Reader.read(edit self, word: Str) -> Line {
+  claim @lines.size == max(old @lines.size - 1, 0)
+
   line = @lines.pop_front() else @end
   if line.word != word { fail line.error("expected {word}") }
   line
@@ -75,6 +77,8 @@ fn count_in(line: Line) -> Count {
 
 // Returns a section's steps, and how many bars they make.
 fn Reader.read_section(edit self, section: Section, steps_per_bar: Size) -> (List<Step>, Count) {
+  require steps_per_bar > 0
+
   heading = @read(section.name)
   if not heading.rest.is_empty() { fail heading.error("a section's name stands alone") }
 
@@ -96,6 +100,8 @@ fn Reader.read_section(edit self, section: Section, steps_per_bar: Size) -> (Lis
 }
 
 fn read_row(section: Section, row: Line, symbols: [u8], edit steps: [Step]) {
+  require symbols.size == steps.size
+
   if Drum.from_name(row.word) is some(drum) {
     read_drum_row(row, drum, symbols, edit steps)
   } else if section is :fill {
@@ -110,6 +116,8 @@ fn read_row(section: Section, row: Line, symbols: [u8], edit steps: [Step]) {
 }
 
 fn read_drum_row(row: Line, drum: Drum, symbols: [u8], edit steps: [Step]) {
+  require symbols.size == steps.size
+
   for at, symbol in symbols {
     if symbol is not ('x' | 'X' | '.') { fail row.error("step {at + 1} has to be x, X or a dot") }
     if symbol != '.' { steps[at].drums |= drum.bit() }
@@ -119,6 +127,8 @@ fn read_drum_row(row: Line, drum: Drum, symbols: [u8], edit steps: [Step]) {
 
 // Returns the stroke that starts at each step.
 fn strokes_in(row: Line, symbols: [u8], tones_of: fn(u8) -> Tones?) -> List<Stroke?> {
+  claim if succeeds { result.size == symbols.size }
+
   var strokes: List<Stroke?> = List.filled(symbols.size, none)
   var at = 0
   while at < symbols.size {

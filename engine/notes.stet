@@ -2,7 +2,9 @@
 
 // A time, as a count of frames since the keyboard was switched on. The limit is over a thousand
 // years at the highest rate, and leaves room in a Size for a time that's due a little later.
-pub type Frame = Int where 0 <= it <= 1 << 55
+pub type Frame = Int where 0 <= it <= max_frame
+
+pub const max_frame = 1 << 55
 
 // Frames in a second. For audio it's the sample rate. A caller that only wants notes can count in
 // anything from milliseconds to microseconds.

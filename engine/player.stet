@@ -3,7 +3,7 @@
 
 import ./chords { Chord }
 import ./notes { Frame, Key, Note, Part, Velocity }
-import ./style { Stroke, tone_count }
+import ./style { Count, Stroke, tone_count }
 import ./voices { Voices }
 import ./voicing { Tone, bass_key, harmony_key }
 
@@ -44,7 +44,7 @@ pub fn Player.begin(
   edit voices: Voices,
   at: Frame,
   stroke: Stroke,
-  ticks_per_step: Size,
+  ticks_per_step: Count,
   is_on_beat: Bool,
 ) {
   @rest(edit voices, at)

@@ -31,15 +31,15 @@ pub fn Synth.new(rate: Rate = 44_100) -> Synth { Synth { rate } }
 // frames. A call that fails changes nothing.
 pub fn Synth.render(edit self, notes: [NoteEvent], edit samples: [i16]) fails MistimedNote {
   claim never allocates
+  claim succeeds == (old self).accepts(notes, samples.size)
+  claim if fails { identical(self, old self) and samples == old samples }
 
-  var earliest = @now
-  for index, event in notes {
-    if event.at < earliest or event.at - @now >= samples.size { fail MistimedNote { index } }
-    earliest = event.at
-  }
+  @check(notes, samples.size)
 
   var done: Size = 0
-  for event in notes {
+  for index, event in notes {
+    invariant done == if index == 0 { 0 } else { notes[index - 1].at - @now }
+
     offset = event.at - @now
     @mix(edit samples[done..offset])
     done = offset
@@ -50,7 +50,23 @@ pub fn Synth.render(edit self, notes: [NoteEvent], edit samples: [i16]) fails Mi
   }
 
   @mix(edit samples[done..])
-  @now += samples.size
+  @now = Frame.of(@now + samples.size) else panic("the synth has run for over a thousand years")
+}
+
+spec fn Synth.accepts(self, notes: [NoteEvent], frames: Int) -> Bool {
+  every i, event in notes {
+    @now <= event.at < @now + frames and (i == 0 or notes[i - 1].at <= event.at)
+  }
+}
+
+fn Synth.check(self, notes: [NoteEvent], frames: Size) fails MistimedNote {
+  claim succeeds == @accepts(notes, frames)
+
+  var earliest = @now
+  for index, event in notes {
+    if event.at < earliest or event.at - @now >= frames { fail MistimedNote { index } }
+    earliest = event.at
+  }
 }
 
 fn Synth.mix(edit self, edit samples: [i16]) {
