@@ -243,3 +243,38 @@ test "a damaged style that still loads can be played to its end" {
   expect band.transport() == :stopped
   expect 2 * events.count(event => event.action == :start) == events.size
 }
+
+test "the split's own key is the melody's lowest" {
+  split = each(0, 1, 55, 60, 127)
+  var band = Band.new([styles.pop()], Options { split })
+  every_key = List.filled_by(128, key => key)
+  events = band.hear([at(0, :start(:main))] + press_all(0, every_key), 1)
+  started = events.filter(event => event.note.part == :melody and event.action == :start)
+  expect started.map(event => Int(event.note.key)) == every_key[split..]
+}
+
+test "a chord counts only if it's all below the split, wherever that is" {
+  root = each(0..120)
+  split = root + each(7, 8)
+  var band = Band.new([styles.pop()], Options { split })
+  band.play(press_all(0, [root, root + 4, root + 7]), 44_100)
+  expect band.chord
+    == if root + 7 < split { Chord { root: root % 12, quality: :major } } else { none }
+}
+
+test "the waits, the beat and the taps take the same time at an audio rate" {
+  rate = each(8000, 44_100, 48_000, 1_000_000)
+  hundredth = rate / 100
+  var band = Band.new([Style.decode(compile_style(march))], Options { rate })
+  inputs = [at(0, :start_on_chord(:main))]
+    + press_all(0, [48, 52, 55, 58])
+    + release_all(30 * hundredth, [48])
+  expect starts(band.hear(inputs, rate), :bass)
+    == "{4 * hundredth}+36 {42 * hundredth}+40 {64 * hundredth}+34"
+  band.play([at(rate, :tap), at(150 * hundredth, :tap)], 2 * rate)
+  expect band.tempo() == 120
+}
+
+test "the defaults are 44,100 frames a second, 16 voices and middle C" {
+  expect Options {} == Options { rate: 44_100, voices: 16, split: 60 }
+}

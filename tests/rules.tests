@@ -5,61 +5,9 @@ import backingband {
 }
 import random
 import ../styles
+import ./performances { between, each_keyboard, length, part_of, perform, performance }
 
-const length = 20_000  // In milliseconds.
-
-fn new_band(voices: VoiceCount) -> Band { Band.new(styles.all(), Options { rate: 1000, voices }) }
-
-// Mostly keys, with a button now and then. Many inputs share a frame.
-fn performance(seed: u64) -> List<TimedInput> {
-  var rng = random.new(seed), held = List<Int>(), at = 0
-  var inputs: List<TimedInput> = [TimedInput { at, input: :start(:main) }]
-  while at < length - 1 {
-    for input in gesture(edit rng, edit held) { inputs.push(TimedInput { at, input }) }
-    if rng.chance(0.7) { at += rng.below(300) }
-  }
-
-  inputs + [TimedInput { at: length - 1, input: :all_off }]
-}
-
-fn gesture(edit rng: random.Rng, edit held: List<Int>) -> List<Input> {
-  match rng.below(40) {
-    0..=9 => {
-      lifted = held.map(key => Input.release(key))
-      root = rng.between(36, 47)
-      held = [root, root + rng.between(2, 5), root + rng.between(6, 8), root + rng.between(9, 12)]
-      lifted + held.map(key => Input.press(key, 80))
-    }
-    10..=18 => [:press(rng.between(58, 66), rng.between(1, 127))]
-    19..=27 => [:release(rng.between(58, 66))]
-    28..=30 => [:fill]
-    31..=32 => [:select_style(rng.below(4))]
-    33 => [:tap]
-    34 => [:set_tempo(rng.between(30, 300))]
-    35 => [:start(:main)]
-    36 => [:start(:intro)]
-    37 => [:start_on_chord(:main)]
-    38 => [:ending]
-    else => [if rng.chance(0.5) { :stop } else { :fill }]
-  }
-}
-
-fn perform(inputs: [TimedInput], voices: VoiceCount, block: Int = length) -> List<NoteEvent> {
-  var band = new_band(voices), events = List<NoteEvent>()
-  while band.now < length {
-    (start, until) = (band.now, min(band.now + block, length))
-    band.play(between(inputs, start, until), until)
-    expect band.notes().all(event => start <= event.at < until)
-    events.extend(band.notes())
-  }
-
-  events
-}
-
-fn between(inputs: [TimedInput], start: Int, until: Int) -> [TimedInput] {
-  first = inputs.partition_point(timed => timed.at < start)
-  inputs[first..inputs.partition_point(timed => timed.at < until)]
-}
+fn new_band(options: Options) -> Band { Band.new(styles.all(), options) }
 
 // Follows events as an instrument would, and fails the test at one that it couldn't obey.
 fn follow(edit sounding: Map<Int, Note>, events: [NoteEvent]) {
@@ -76,16 +24,9 @@ fn follow(edit sounding: Map<Int, Note>, events: [NoteEvent]) {
   }
 }
 
-// Leaves out the voices, which depend on what else is playing.
-fn part_of(events: [NoteEvent], part: Part) -> List<(Int, Bool, Note)> {
-  events
-    .filter(event => event.note.part == part)
-    .map(event => (Int(event.at), event.action == :start, event.note))
-    .sorted_by(((at, starts, note)) => (at, starts, Int(note.key), Int(note.velocity)))
-}
-
 test "every note is stopped once, in order and within the voices" (seed: u64, voices: VoiceCount) {
-  events = perform(performance(seed), voices)
+  options = each_keyboard(seed, voices)
+  events = perform(performance(seed, options), options)
   var sounding = Map<Int, Note>()
   follow(edit sounding, events)
   expect sounding.is_empty() and events.all(event => event.voice < voices)
@@ -93,27 +34,76 @@ test "every note is stopped once, in order and within the voices" (seed: u64, vo
 }
 
 test "the size of the blocks changes nothing" (seed: u64, voices: VoiceCount, block: u8) {
-  inputs = performance(seed)
-  expect perform(inputs, voices, 20 + Int(block)) == perform(inputs, voices)
+  options = each_keyboard(seed, voices)
+  inputs = performance(seed, options)
+  frames = (20 + Int(block)) * options.rate / 1000
+  expect perform(inputs, options, frames) == perform(inputs, options)
 }
 
 test "the melody is the same with and without the band" (seed: u64, few: u8) {
-  voices = 1 + Int(few) % 8
-  inputs = performance(seed).filter(timed => timed.input is not (:stop | :ending))
+  options = each_keyboard(seed, 1 + Int(few) % 8)
+  inputs = performance(seed, options).filter(timed => timed.input is not (:stop | :ending))
   right_hand = inputs.filter(timed => match timed.input {
-    :press(key, _) | :release(key) => key >= 60
+    :press(key, _) | :release(key) => key >= options.split
     :all_off => true
     else => false
   })
 
-  expect part_of(perform(inputs, voices), :melody) == part_of(perform(right_hand, voices), :melody)
+  expect part_of(perform(inputs, options), :melody)
+    == part_of(perform(right_hand, options), :melody)
+}
+
+// Keys from four neighboring notes, in any octave. No three of them are a chord. They land and
+// lift at uneven times, so the hand is read several times, and all are up within two seconds.
+fn fumble(seed: u64, options: Options, start: Int) -> List<TimedInput> {
+  var rng = random.new(seed), inputs = List<TimedInput>()
+  lowest = rng.below(12)
+  for key in 0..options.split {
+    if (key - lowest).floor_mod(12) >= 4 or rng.chance(0.5) { continue }
+    down = start + rng.below(options.rate / 2)
+    inputs.push(TimedInput { at: down, input: :press(key, 80) })
+    inputs.push(TimedInput { at: down + rng.below(options.rate), input: :release(key) })
+  }
+
+  inputs.sorted_by(timed => timed.at)
+}
+
+test "a handful that isn't a chord changes no note, whatever was played before" (
+  seed: u64,
+  voices: VoiceCount,
+) {
+  options = each_keyboard(seed, voices)
+  inputs = performance(seed, options)
+  var band = new_band(options)
+  for second in 1..20 {
+    at = second * options.rate
+    band.play(between(inputs, band.now, at), at)
+
+    // The left hand lifts, and the band is restarted so that it can't end during the fumble.
+    lift = List.filled_by(options.split, key => Input.release(key))
+    restart: List<Input> = [
+      :stop,
+      if second % 4 == 0 { :start_on_chord(:main) } else { :start(:main) },
+    ]
+    var untouched = copy band
+    untouched.play((lift + restart).map(input => TimedInput { at, input }), at + options.rate)
+
+    var fumbled = copy untouched
+    (chord, until) = (untouched.chord, at + 4 * options.rate)
+    fumbled.play(fumble(seed +% u64(second), options, fumbled.now), until)
+    untouched.play([], until)
+    expect fumbled.chord == chord and fumbled.transport() == untouched.transport()
+    expect fumbled.notes() == untouched.notes()
+  }
 }
 
 test "fills move no barline, and no note of the bass or harmony" (seed: u64) {
-  inputs = performance(seed)
+  options = each_keyboard(seed)
+  inputs = performance(seed, options)
   others = inputs.filter(timed => timed.input != :fill)
-  var filled = new_band(32), plain = new_band(32)
-  for until in 100..=length by 100 {
+  var filled = new_band(options), plain = new_band(options)
+  for block in 1..=200 {
+    until = length(options) * block / 200
     filled.play(between(inputs, filled.now, until), until)
     plain.play(between(others, plain.now, until), until)
     expect filled.transport() == plain.transport()
@@ -135,9 +125,11 @@ test "the bass and harmony stay in the chord, and stop with the band" (
   seed: u64,
   voices: VoiceCount,
 ) {
-  inputs = performance(seed)
-  var band = new_band(voices), sounding = Map<Int, Note>()
-  for until in 50..=length by 50 {
+  options = each_keyboard(seed, voices)
+  inputs = performance(seed, options)
+  var band = new_band(options), sounding = Map<Int, Note>()
+  for block in 1..=400 {
+    until = length(options) * block / 400
     band.play(between(inputs, band.now, until), until)
     follow(edit sounding, band.notes())
     for _, note in sounding {
@@ -163,8 +155,10 @@ fn busy_style(beats: Int, steps: Int) -> Style {
 
 test "notes pair up across changes between extreme styles" {
   extremes = [busy_style(1, 1), busy_style(1, 24), busy_style(7, 3), busy_style(255, 24)]
-  var band = Band.new(extremes, Options { rate: 1000, voices: each(1, 5, 32) })
-  band.play(performance(each(1, 2, 3, 4)), length)
+  seed: u64 = each(1, 2, 3, 4)
+  options = each_keyboard(seed, each(1, 5, 32))
+  var band = Band.new(extremes, options)
+  band.play(performance(seed, options), length(options))
   var sounding = Map<Int, Note>()
   follow(edit sounding, band.notes())
   expect sounding.is_empty() and band.notes().size > 50

@@ -1,0 +1,91 @@
+// Makes long, random performances for the other tests, and plays them as a caller would.
+
+import backingband { Band, Input, Key, Note, NoteEvent, Options, Part, TimedInput, VoiceCount }
+import random
+import ../styles
+
+// A test runs once in milliseconds with the split at middle C, and once with any rate and split.
+pub fn each_keyboard(seed: u64, voices: VoiceCount = 32) -> Options {
+  var rng = random.new(~seed)
+  rates = [1001, 8000, 22_050, 44_100, 48_000, 1_000_000, rng.between(1000, 1_000_000)]
+  each(
+    Options { rate: 1000, voices },
+    Options { rate: rates[rng.below(rates.size)], voices, split: rng.below(128) },
+  )
+}
+
+// Every performance lasts twenty seconds.
+pub fn length(options: Options) -> Int { 20 * options.rate }
+
+// Mostly keys, with a button now and then. Many inputs share a frame.
+pub fn performance(seed: u64, options: Options) -> List<TimedInput> {
+  var rng = random.new(seed), held = List<Int>(), at = 0
+  var inputs: List<TimedInput> = [TimedInput { at, input: :start(:main) }]
+  while at < length(options) - 1 {
+    for input in gesture(edit rng, edit held, options.split) {
+      inputs.push(TimedInput { at, input })
+    }
+
+    if rng.chance(0.7) { at += rng.below(options.rate * 300 / 1000) }
+  }
+
+  inputs + [TimedInput { at: length(options) - 1, input: :all_off }]
+}
+
+// Handfuls are well below the split, and single keys are on both sides of it.
+fn gesture(edit rng: random.Rng, edit held: List<Int>, split: Int) -> List<Input> {
+  match rng.below(40) {
+    0..=9 => {
+      lifted = releases(held)
+      root = rng.between(split - 24, split - 13)
+      held = [root, root + rng.between(2, 5), root + rng.between(6, 8), root + rng.between(9, 12)]
+      lifted + presses(held, 80)
+    }
+    10..=18 => presses([rng.between(split - 2, split + 6)], rng.between(1, 127))
+    19..=27 => releases([rng.between(split - 2, split + 6)])
+    28..=30 => [:fill]
+    31..=32 => [:select_style(rng.below(4))]
+    33 => [:tap]
+    34 => [:set_tempo(rng.between(30, 300))]
+    35 => [:start(:main)]
+    36 => [:start(:intro)]
+    37 => [:start_on_chord(:main)]
+    38 => [:ending]
+    else => [if rng.chance(0.5) { :stop } else { :fill }]
+  }
+}
+
+// These two leave out keys that are off the end of the keyboard.
+fn presses(keys: [Int], velocity: Int) -> List<Input> {
+  keys.filter_map(key => Key.of(key)).map(key => Input.press(key, velocity))
+}
+
+fn releases(keys: [Int]) -> List<Input> {
+  keys.filter_map(key => Key.of(key)).map(key => Input.release(key))
+}
+
+pub fn perform(inputs: [TimedInput], options: Options, block: Int? = none) -> List<NoteEvent> {
+  var band = Band.new(styles.all(), options), events = List<NoteEvent>()
+  end = length(options)
+  while band.now < end {
+    (start, until) = (band.now, min(band.now + (block else end), end))
+    band.play(between(inputs, start, until), until)
+    expect band.notes().all(event => start <= event.at < until)
+    events.extend(band.notes())
+  }
+
+  events
+}
+
+pub fn between(inputs: [TimedInput], start: Int, until: Int) -> [TimedInput] {
+  first = inputs.partition_point(timed => timed.at < start)
+  inputs[first..inputs.partition_point(timed => timed.at < until)]
+}
+
+// Leaves out the voices, which depend on what else is playing.
+pub fn part_of(events: [NoteEvent], part: Part) -> List<(Int, Bool, Note)> {
+  events
+    .filter(event => event.note.part == part)
+    .map(event => (Int(event.at), event.action == :start, event.note))
+    .sorted_by(((at, starts, note)) => (at, starts, Int(note.key), Int(note.velocity)))
+}
