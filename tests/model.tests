@@ -1,0 +1,351 @@
+// Compares the band with a slow, plain one that's written from README.md and NOTES.md. It reads the
+// styles' text for itself, keeps a list of notes with the tick that each ends on, and calls none of
+// the engine's code. It never runs out of voices, and with 32, nor does the band in these tests.
+
+import backingband { Band, Input, Note, NoteEvent, Options, Part, Position, Section, Transport }
+import ../styles
+import ./performances { between, each_keyboard, length, part_of, performance }
+
+const pop: Str = embed "../styles/pop.txt"
+const waltz: Str = embed "../styles/waltz.txt"
+const shuffle: Str = embed "../styles/shuffle.txt"
+const bossa: Str = embed "../styles/bossa.txt"
+
+// A style's lines, by names such as "beats" and "main kick".
+type Sheet = Map<Text, Text>
+
+fn read_sheet(text: Str) -> Sheet {
+  var sheet = Map<Text, Text>(), heading = ""
+  for line in text.lines() {
+    words = line.cut('#').0.words().list()
+    if words.size == 1 { heading = "{words[0]} " }
+    if words.size > 1 {
+      sheet["{heading}{words[0]}"] = words[1..].join("").replace("|", "")
+    }
+  }
+
+  sheet
+}
+
+// Each chord's third, fifth and top note, in README.md's order.
+const chord_book: List<(Text, [Int; 3])> = [
+  ("", [4, 7, 12]),
+  ("m", [3, 7, 12]),
+  ("7", [4, 7, 10]),
+  ("m7", [3, 7, 10]),
+  ("maj7", [4, 7, 11]),
+  ("sus4", [5, 7, 12]),
+  ("dim", [3, 6, 12]),
+  ("aug", [4, 8, 12]),
+  ("m7b5", [3, 6, 10]),
+  ("dim7", [3, 6, 9]),
+  ("6", [4, 7, 9]),
+  ("m6", [3, 7, 9]),
+  ("sus2", [2, 7, 12]),
+]
+
+// Each drum's key, and the ticks that it rings for.
+const kit: List<(Text, Int, Int)> = [
+  ("kick", 36, 18),
+  ("snare", 38, 18),
+  ("rim", 37, 6),
+  ("hat", 42, 6),
+  ("open_hat", 46, 12),
+  ("low_tom", 45, 24),
+  ("high_tom", 50, 24),
+  ("crash", 49, 96),
+]
+
+data PlainChord { root: Int, suffix: Text, intervals: [Int; 3] }
+
+fn PlainChord.has(self, key: Int) -> Bool {
+  key % 12 == @root or @intervals.any(up => (@root + up) % 12 == key % 12)
+}
+
+fn chord_of(keys: [Int]) -> PlainChord? {
+  lowest = (try keys.min()) % 12
+  notes = keys.map(key => key % 12).sorted()
+  var names = List<PlainChord>()
+  for (suffix, intervals) in chord_book {
+    needed = intervals.filter(up => up != 7 or suffix is not ("7" | "m7" | "maj7"))
+    for root in notes {
+      chord = PlainChord { root, suffix, intervals }
+      if keys.all(key => chord.has(key)) and needed.all(up => notes.has((root + up) % 12)) {
+        names.push(chord)
+      }
+    }
+  }
+
+  names.min_by(chord => chord.root != lowest).map(chord => copy chord)
+}
+
+fn keys_for(part: Part, symbol: u8, chord: PlainChord) -> List<Int> {
+  if part == :harmony {
+    rising = List.filled_by(36, up => 52 + up).filter(key => chord.has(key))
+    return if symbol == 'x' { copy rising[..4] } else { [rising[symbol - '1']] }
+  }
+
+  root = 33 + (chord.root + 3) % 12
+  [
+    root + match symbol {
+      'v' => chord.intervals[1] - 12
+      '1' => 0
+      '3' => chord.intervals[0]
+      '5' => chord.intervals[1]
+      '7' => chord.intervals[2]
+      else => 12
+    },
+  ]
+}
+
+data Ringing { note: Note, last_tick: Int? }
+data Stroke { part: Part, symbol: u8, velocity: Int, last_tick: Int }
+
+type Model {
+  options: Options,
+  sheets: List<Sheet>,
+  held: List<Int> = [],
+  struck: List<Int> = [],
+  reading_at: Int? = none,
+  chord: PlainChord? = none,
+  taps: List<Int> = [],
+  tempo: Int = 112,
+  // The next tick's time, in frames multiplied by the ticks in a minute.
+  time: Int = 0,
+  ticks: Int = 0,
+  transport: Transport = :stopped,
+  style: Int = 0,
+  next_style: Int = 0,
+  wants_ending: Bool = false,
+  wants_fill: Bool = false,
+  is_filling: Bool = false,
+  strokes: List<Stroke> = [],
+  ringing: List<Ringing> = [],
+  events: List<NoteEvent> = [],
+}
+
+fn Model.setting(self, name: Str) -> Int {
+  @row(name).to_int() else panic("a built-in style has every setting")
+}
+
+fn Model.row(self, name: Str) -> Text { copy @sheets[@style].get(name) else "" }
+
+fn Model.bars_in(self, section: Section) -> Int {
+  rows = @sheets[@style].filter_map((name, row) => if name.starts_with(section.name) {
+    row.size
+  } else {
+    none
+  })
+
+  rows[0] / (@setting("beats") * @setting("steps"))
+}
+
+fn Model.start_note(edit self, at: Int, note: Note, last_tick: Int?) {
+  @stop_notes(at, other => other.note.part == note.part and other.note.key == note.key)
+  @ringing.push(Ringing { note, last_tick })
+  @events.push(NoteEvent { at, action: :start, voice: 0, note })
+}
+
+fn Model.stop_notes(edit self, at: Int, is_over: fn(Ringing) -> Bool) {
+  for over in @ringing.filter(is_over) {
+    @events.push(NoteEvent { at, action: :stop, voice: 0, note: over.note })
+  }
+
+  @ringing.retain(ringing => not is_over(ringing))
+}
+
+fn Model.is_running(self) -> Bool { @transport is :starting(_) | :playing(_) }
+
+fn Model.start(edit self, at: Int, section: Section) {
+  (@transport, @time) = (:starting(section), at * @tempo * 24)
+}
+
+fn Model.stop(edit self, at: Int) {
+  (@transport, @style) = (:stopped, @next_style)
+  (@wants_ending, @wants_fill, @is_filling) = (false, false, false)
+  @strokes.clear()
+  @stop_notes(at, ringing => ringing.note.part != :melody)
+}
+
+fn Model.set_tempo(edit self, tempo: Int) { (@time, @tempo) = (@time * tempo / @tempo, tempo) }
+
+fn Model.handle(edit self, at: Int, input: Input) {
+  match input {
+    :press(key, velocity) => {
+      if key < @options.split {
+        @held.push(key)
+        @struck.push(key)
+        @reading_at = at + @options.rate * 40 / 1000
+      }
+
+      if key >= @options.split or @transport == :stopped {
+        @start_note(at, Note { part: :melody, key, velocity }, none)
+      }
+    }
+    :release(key) => {
+      if @held.has(key) and @struck.is_empty() { @reading_at = at + @options.rate * 120 / 1000 }
+      @held.retain(other => other != key)
+      @stop_notes(at, ringing => ringing.note.part == :melody and ringing.note.key == key)
+    }
+    :start(section) => if not @is_running() { @start(at, section) }
+    :start_on_chord(section) => if not @is_running() { @transport = :waiting_for_chord(section) }
+    :fill => if @is_running() { @wants_fill = true }
+    :ending => if @is_running() { @wants_ending = true } else { @stop(at) }
+    :stop => @stop(at)
+    :all_off => {
+      @stop(at)
+      @stop_notes(at, _ => true)
+      (@held, @struck, @reading_at) = ([], [], none)
+    }
+    :tap => @tap(at)
+    :set_tempo(tempo) => @set_tempo(tempo)
+    :select_style(index) => {
+      @next_style = index
+      if @transport is not :playing(_) {
+        @style = index
+        @set_tempo(@setting("tempo"))
+      }
+    }
+  }
+}
+
+fn Model.tap(edit self, at: Int) {
+  if @taps.last() is some(last) {
+    if 5 * (at - last) < @options.rate { return }
+    if at - last > 2 * @options.rate { @taps.clear() }
+  }
+
+  @taps.push(at)
+  recent = @taps.last_items(5)
+  if recent.size == 1 { return }
+  @set_tempo((60 * @options.rate).mul_div(recent.size - 1, at - recent[0], :half_up) else never)
+}
+
+fn Model.run_until(edit self, until: Int) {
+  loop {
+    tick_at = if @is_running() { @time / (@tempo * 24) } else { until }
+    at = min(tick_at, @reading_at else until)
+    if at >= until { return }
+    if @reading_at == at { @read_hand(at) } else { @tick(at) }
+  }
+}
+
+fn Model.read_hand(edit self, at: Int) {
+  found = chord_of(@held + @struck) else chord_of(@held)
+  was_brushed = @struck.any(key => not @held.has(key))
+  @reading_at = if was_brushed { at + @options.rate * 120 / 1000 } else { none }
+  @struck.clear()
+
+  chord = found else return
+  if @transport is :waiting_for_chord(section) { @start(at, section) }
+  if @chord == chord { return }
+  @chord = chord
+  for stroke in copy @strokes {
+    keys = keys_for(stroke.part, stroke.symbol, chord)
+    @stop_notes(at, ringing => ringing.note.part == stroke.part and not keys.has(ringing.note.key))
+    if stroke.last_tick > @ticks + 1 { @sound(at, stroke) }
+  }
+}
+
+fn Model.sound(edit self, at: Int, stroke: Stroke) {
+  chord = @chord else return
+  for key in keys_for(stroke.part, stroke.symbol, chord) {
+    if @ringing.any(other => other.note.part == stroke.part and other.note.key == key) { continue }
+    @start_note(at, Note { part: stroke.part, key, velocity: stroke.velocity }, stroke.last_tick)
+  }
+}
+
+fn Model.tick(edit self, at: Int) {
+  @time += 60 * @options.rate
+  @ticks += 1
+  var place = match @transport {
+    :starting(section) => Position { section, bar: 0, tick: 0 }
+    :playing(last) => Position { ..last, tick: last.tick + 1 }
+    else => never
+  }
+
+  var has_crash = false
+  if place.tick == 24 * @setting("beats") {
+    was_intro = place.section == :intro
+    place = @next_bar(place) else return @stop(at)
+    has_crash = @is_filling or (was_intro and place.section == :main)
+    @is_filling = false
+  }
+
+  @transport = :playing(place)
+  if @wants_fill and place.tick % 24 == 0 {
+    (@wants_fill, @is_filling) = (false, place.section == :main)
+  }
+
+  ticks = @ticks
+  @stop_notes(at, ringing => ringing.last_tick == ticks)
+  @strokes.retain(stroke => stroke.last_tick > ticks)
+  if place.tick * @setting("steps") % 24 == 0 { @play_step(at, place, has_crash) }
+}
+
+fn Model.next_bar(edit self, last: Position) -> Position? {
+  var next = Position { ..last, bar: last.bar + 1, tick: 0 }
+  if @wants_ending and last.section != :ending {
+    (next.section, next.bar) = (:ending, 0)
+  } else if next.bar == @bars_in(last.section) {
+    if last.section == :ending { return none }
+    (next.section, next.bar) = (:main, 0)
+  }
+
+  if @style != @next_style and (next.section == :main or next.section != last.section) {
+    (@style, next.bar) = (@next_style, 0)
+  }
+
+  next
+}
+
+fn Model.play_step(edit self, at: Int, place: Position, has_crash: Bool) {
+  in_bar = place.tick * @setting("steps") / 24
+  column = place.bar * @setting("beats") * @setting("steps") + in_bar
+  for (name, key, ticks) in kit {
+    row = @row("{if @is_filling { "fill" } else { place.section.name }} {name}")
+    symbol = row.get(if @is_filling { in_bar } else { column }) else '.'
+    if symbol == '.' and not (has_crash and name == "crash") { continue }
+    velocity = if symbol == 'X' { 112 } else { 76 }
+    @start_note(at, Note { part: :drums, key, velocity }, @ticks + ticks)
+  }
+
+  for part in [Part.bass, Part.harmony] {
+    row = @row("{place.section.name} {part.name}")
+    symbol = row.get(column) else '.'
+    if symbol is '.' | '-' { continue }
+    ticks = (row.bytes.skip(column + 1, "-") - column) * 24 / @setting("steps")
+    velocity = if place.tick % 24 == 0 { 100 } else { 84 }
+    stroke = Stroke { part, symbol, velocity, last_tick: @ticks + ticks }
+    @stop_notes(at, ringing => ringing.note.part == part)
+    @strokes = @strokes.filter(other => other.part != part) + [stroke]
+    @sound(at, stroke)
+  }
+}
+
+test "each note starts and stops on the frame that a plain model gives it" (seed: u64) {
+  options = each_keyboard(seed)
+  inputs = performance(seed, options)
+  var band = Band.new(styles.all(), options)
+  var model = Model { options, sheets: [pop, waltz, shuffle, bossa].map(read_sheet) }
+  for block in 1..=100 {
+    until = length(options) * block / 100
+    due = between(inputs, band.now, until)
+    band.play(due, until)
+    for timed in due {
+      model.run_until(timed.at)
+      model.handle(timed.at, timed.input)
+    }
+
+    model.run_until(until)
+    for part in Part.all {
+      expect part_of(band.notes(), part) == part_of(model.events, part)
+    }
+
+    expect band.transport() == model.transport and band.style() == model.style
+    expect band.tempo() == model.tempo
+    expect band.chord.map(chord => "{chord.root} {chord.quality.suffix}")
+      == model.chord.map(chord => "{chord.root} {chord.suffix}")
+    model.events.clear()
+  }
+}
