@@ -17,6 +17,7 @@ import ./engine/player { Player }
 import ./engine/style { Step }
 import ./engine/synth
 import ./engine/voices { Voices }
+import ./engine/voicing { is_in_chord }
 
 pub type Frame = notes.Frame
 pub type Rate = notes.Rate
@@ -109,6 +110,20 @@ pub type Band {
   harmony: Player = Player.new(:harmony),
   voices: Voices,
 }
+  claim @bass.role is :bass and @harmony.role is :harmony
+  // Each bass or harmony note that's sounding is a note of the current chord.
+  claim every slot in @voices.playing {
+    if slot is some(note) and note.part is :bass | :harmony {
+      @chord is some(chord) and is_in_chord(note.key, chord)
+    }
+  }
+  // Each of the band's notes has a count of ticks that will stop it.
+  claim every slot in @voices.playing {
+    if slot is some(note) and note.part is not :melody {
+      @form.transport is :playing(_) and @ticks_left(note) > 0
+    }
+  }
+  claim @form.transport is :playing(_) or (@bass.ticks_left == 0 and @harmony.ticks_left == 0)
 
 // Returns a band that's stopped, with the first style selected.
 pub fn Band.new(take styles: List<Style>, options: Options = Options {}) -> Band {
@@ -151,6 +166,15 @@ pub fn Band.play(edit self, inputs: [TimedInput], until: Frame) fails PlayError 
     every voice in 0..notes.max_voices { notes.sounding(@history(), voice) is none }
   }
 
+  // What's left sounding, apart from the melody, belongs to a band that's playing the current
+  // chord.
+  claim every voice in 0..notes.max_voices {
+    if notes.sounding(@history(), voice) is some(note) and note.part is not :melody {
+      @transport() is :playing(_)
+        and (note.part is :drums or (@chord is some(chord) and is_in_chord(note.key, chord)))
+    }
+  }
+
   // Only the player's keys and all_off start or stop a melody note.
   claim if succeeds and inputs.all(timed => not touches_keys(timed.input)) {
     @voices.melody_events() == 0
@@ -178,6 +202,16 @@ pub fn Band.notes(self) -> [NoteEvent] { @voices.events }
 
 // Every event that the band has ever returned.
 spec fn Band.history(self) -> [NoteEvent] { @voices.earlier_events + @voices.events }
+
+// How many more ticks one of the band's notes may last.
+spec fn Band.ticks_left(self, note: Note) -> Int {
+  match note.part {
+    :bass => @bass.ticks_left
+    :harmony => @harmony.ticks_left
+    :drums => @drummer.ticks_left_on(note.key)
+    :melody => 0
+  }
+}
 
 spec fn touches_keys(input: Input) -> Bool { input is :press(_, _) | :release(_) | :all_off }
 
@@ -254,16 +288,29 @@ fn Band.press(edit self, at: Frame, key: Key, velocity: Velocity) {
 }
 
 fn Band.start(edit self, at: Frame, section: Section) {
+  proved require not @form.is_running()
+
   @form.start(section)
   @clock.restart(at)
 }
 
 fn Band.stop(edit self, at: Frame) {
   @form.stop()
-  @drummer = Drummer.new()
-  @bass = Player.new(:bass)
-  @harmony = Player.new(:harmony)
-  @voices.stop_where(at, note => note.part != :melody)
+  silence(edit @drummer, edit @bass, edit @harmony, edit @voices, at)
+}
+
+// It takes the parts and not the Band, whose claims don't hold again until it returns.
+fn silence(
+  edit drummer: Drummer,
+  edit bass: Player,
+  edit harmony: Player,
+  edit voices: Voices,
+  at: Frame,
+) {
+  drummer = Drummer.new()
+  bass = Player.new(:bass)
+  harmony = Player.new(:harmony)
+  voices.stop_where(at, note => note.part != :melody)
 }
 
 // Does everything that falls due before a frame. A chord that settles on a tick is read first.
@@ -319,7 +366,9 @@ fn Band.tick(edit self, at: Frame) {
 
   @clock.advance()
   @form.advance()
-  if not @form.is_running() { return @stop(at) }
+  if not @form.is_running() {
+    return silence(edit @drummer, edit @bass, edit @harmony, edit @voices, at)
+  }
 
   @drummer.count_tick(edit @voices, at)
   @bass.count_tick(edit @voices, at)
@@ -330,6 +379,8 @@ fn Band.tick(edit self, at: Frame) {
 // Old notes end before new ones start, and the parts start in order of rank, so that no note takes
 // a voice only to lose it on the same tick.
 fn Band.play_step(edit self, at: Frame, step: Step) {
+  proved require @form.transport is :playing(_)
+
   claim @voices.melody_events() == (old @voices).melody_events()
 
   ticks = @form.ticks_per_step()

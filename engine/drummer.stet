@@ -12,7 +12,25 @@ pub type Drummer { ticks_left: [u8; 8] = [0; 8] }
 
 pub fn Drummer.new() -> Drummer { Drummer {} }
 
+pub spec fn Drummer.ticks_left_on(self, key: Int) -> Int {
+  if Drum.all.first_where(drum => drum.key == key) is some(drum) {
+    @ticks_left[Int(drum)]
+  } else {
+    0
+  }
+}
+
+// Whether each drum that's sounding has a count that will stop it.
+pub spec fn Drummer.is_counting(self, voices: Voices) -> Bool {
+  every slot in voices.playing {
+    if slot is some(note) and note.part is :drums { @ticks_left_on(note.key) > 0 }
+  }
+}
+
 pub fn Drummer.count_tick(edit self, edit voices: Voices, at: Frame) {
+  claim if (old self).is_counting(old voices) { @is_counting(voices) }
+  claim every voice, slot in voices.playing { slot is none or slot == old voices.playing[voice] }
+
   for drum in Drum.all {
     edit left = @ticks_left[Int(drum)]
     if left == 1 { voices.stop(at, :drums, drum.key) }
@@ -21,6 +39,11 @@ pub fn Drummer.count_tick(edit self, edit voices: Voices, at: Frame) {
 }
 
 pub fn Drummer.strike(edit self, edit voices: Voices, at: Frame, step: Step) {
+  claim if (old self).is_counting(old voices) { @is_counting(voices) }
+  claim every voice, slot in voices.playing {
+    if slot is some(note) { note.part is :drums or slot == old voices.playing[voice] }
+  }
+
   for drum in Drum.all {
     if step.drums & drum.bit() == 0 { continue }
     velocity = if step.accents & drum.bit() != 0 { accent_velocity } else { plain_velocity }

@@ -5,7 +5,7 @@ import ./chords { Chord }
 import ./notes { Frame, Key, Note, Part, Velocity }
 import ./style { Count, Stroke, tone_count }
 import ./voices { Voices }
-import ./voicing { Tone, bass_key, harmony_key }
+import ./voicing { Tone, bass_key, harmony_key, is_in_chord }
 
 pub type Role = bass | harmony
 
@@ -21,7 +21,7 @@ pub type Player {
   tones: u8 = 0,
   velocity: Velocity = on_beat_velocity,
   // It's 0 between strokes.
-  ticks_left: Size = 0,
+  pub readonly ticks_left: Size = 0,
 }
 
 pub fn Player.new(role: Role) -> Player { Player { role } }
@@ -55,6 +55,12 @@ pub fn Player.begin(
 
 // Starts each of the stroke's notes that isn't already sounding.
 pub fn Player.sound(self, edit voices: Voices, at: Frame, chord: Chord) {
+  claim every voice, slot in voices.playing {
+    if slot is some(note) and slot != old voices.playing[voice] {
+      note.part == @role.part() and is_in_chord(note.key, chord)
+    }
+  }
+
   part = @role.part()
   for tone in 0..tone_count {
     key = @key(chord, tone) else continue
@@ -66,6 +72,13 @@ pub fn Player.sound(self, edit voices: Voices, at: Frame, chord: Chord) {
 
 // Moves what's left of the stroke to a new chord. Notes that it shares with the last are held.
 pub fn Player.bend(self, edit voices: Voices, at: Frame, chord: Chord) {
+  claim every voice, slot in voices.playing {
+    if slot is some(note) {
+      (slot == old voices.playing[voice] or (note.part == @role.part() and @ticks_left > 1))
+        and (note.part != @role.part() or is_in_chord(note.key, chord))
+    }
+  }
+
   part = @role.part()
   voices.stop_where(at, note => note.part == part and not @has_key(chord, note.key))
 
@@ -75,11 +88,15 @@ pub fn Player.bend(self, edit voices: Voices, at: Frame, chord: Chord) {
 
 // Returns none for a tone that isn't in the stroke.
 fn Player.key(self, chord: Chord, tone: Tone) -> Key? {
+  claim if result is some(key) { is_in_chord(key, chord) }
+
   if (@tones >> tone) & 1 == 0 { return none }
   if @role is :bass { bass_key(chord, tone) } else { harmony_key(chord, tone) }
 }
 
 fn Player.has_key(self, chord: Chord, key: Key) -> Bool {
+  claim if result { is_in_chord(key, chord) }
+
   for tone in 0..tone_count {
     if @key(chord, tone) == key { return true }
   }

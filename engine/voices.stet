@@ -36,6 +36,10 @@ pub fn Voices.is_playing(self, part: Part, key: Key) -> Bool {
 
 // Starts a note, unless every voice is playing something more important.
 pub fn Voices.start(edit self, at: Frame, note: Note) {
+  claim every voice, slot in @playing {
+    slot is none or slot == note or slot == old @playing[voice]
+  }
+
   // The player is always heard, and no other part's note starts or stops one of theirs.
   claim if note.part is :melody {
     @events.last() is some(last) and last.action is :start and last.note == note and last.at == at

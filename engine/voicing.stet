@@ -35,7 +35,7 @@ pub fn harmony_key(chord: Chord, tone: Tone) -> Key {
   lowest_harmony_key + above.trailing_zeros()
 }
 
-spec fn is_in_chord(key: Int, chord: Chord) -> Bool {
+pub spec fn is_in_chord(key: Int, chord: Chord) -> Bool {
   above_root = (key - chord.root).floor_mod(12)
   above_root == 0
     or above_root == chord.quality.third
