@@ -14,7 +14,7 @@ import ./engine/hand { Hand }
 import ./engine/notation
 import ./engine/notes
 import ./engine/player { Player }
-import ./engine/style { Step }
+import ./engine/style { Drum, Step }
 import ./engine/synth
 import ./engine/voices { Voices }
 import ./engine/voicing { is_in_chord }
@@ -124,6 +124,8 @@ pub type Band {
     }
   }
   claim @form.transport is :playing(_) or (@bass.ticks_left == 0 and @harmony.ticks_left == 0)
+  // Only a tick changes that count. No input or change of chord can prolong a note.
+  claim every method except [play, run_until, tick] { @has_counted(old self, 0) }
 
 // Returns a band that's stopped, with the first style selected.
 pub fn Band.new(take styles: List<Style>, options: Options = Options {}) -> Band {
@@ -211,6 +213,27 @@ spec fn Band.ticks_left(self, note: Note) -> Int {
     :drums => @drummer.ticks_left_on(note.key)
     :melody => 0
   }
+}
+
+// Whether each of the band's notes that has sounded since `before` is this much nearer its end.
+spec fn Band.has_counted(self, before: Band, ticks: Int) -> Bool {
+  @voices.follows(before.voices) and every voice, slot in @voices.playing {
+    if slot is some(note) and note.part is not :melody and @voices.keeps(before.voices, voice) {
+      @ticks_left(note) == before.ticks_left(note) - ticks
+    }
+  }
+}
+
+// Whether the strokes and drums of a step have their full lengths still to go.
+spec fn Band.has_begun(self, step: Step) -> Bool {
+  steps_per_beat = @form.header().steps_per_beat
+  (if step.bass is some(stroke) { @bass.ticks_left * steps_per_beat == stroke.length * 24 })
+    and (if step.harmony is some(stroke) {
+      @harmony.ticks_left * steps_per_beat == stroke.length * 24
+    })
+    and every drum: Drum {
+      if step.drums & drum.bit() != 0 { @drummer.ticks_left_on(drum.key) == drum.ticks }
+    }
 }
 
 spec fn touches_keys(input: Input) -> Bool { input is :press(_, _) | :release(_) | :all_off }
@@ -360,6 +383,19 @@ fn Band.read_chord(edit self, at: Frame) {
 fn Band.tick(edit self, at: Frame) {
   proved require @form.is_running() and at == @clock.next_tick
 
+  // Each note is a tick nearer its end, and those of a new step get the lengths in the style.
+  claim @has_counted(old self, 1)
+  claim if @form.step() is some(step) { @has_begun(step) }
+
+  // No note ends early, unless a new step replaces it or takes its voice, or the song ends.
+  claim if @form.is_running() and @form.step() is none {
+    every voice, slot in old @voices.playing {
+      if slot is some(note) and (old self).ticks_left(note) > 1 {
+        @voices.keeps(old @voices, voice)
+      }
+    }
+  }
+
   claim @clock.next_tick > old @clock.next_tick
   claim @hand.readings_left() == (old @hand).readings_left()
   claim @voices.melody_events() == (old @voices).melody_events()
@@ -381,6 +417,7 @@ fn Band.tick(edit self, at: Frame) {
 fn Band.play_step(edit self, at: Frame, step: Step) {
   proved require @form.transport is :playing(_)
 
+  claim @has_begun(step)
   claim @voices.melody_events() == (old @voices).melody_events()
 
   ticks = @form.ticks_per_step()

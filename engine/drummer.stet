@@ -28,6 +28,14 @@ pub spec fn Drummer.is_counting(self, voices: Voices) -> Bool {
 }
 
 pub fn Drummer.count_tick(edit self, edit voices: Voices, at: Frame) {
+  claim voices.follows(old voices)
+  claim every i, left in @ticks_left { left == max(Int(old @ticks_left[i]) - 1, 0) }
+  claim every voice, slot in old voices.playing {
+    if slot is some(note) and (note.part is not :drums or (old self).ticks_left_on(note.key) > 1) {
+      voices.keeps(old voices, voice)
+    }
+  }
+
   claim if (old self).is_counting(old voices) { @is_counting(voices) }
   claim every voice, slot in voices.playing { slot is none or slot == old voices.playing[voice] }
 
@@ -39,6 +47,19 @@ pub fn Drummer.count_tick(edit self, edit voices: Voices, at: Frame) {
 }
 
 pub fn Drummer.strike(edit self, edit voices: Voices, at: Frame, step: Step) {
+  claim voices.follows(old voices)
+  claim every drum: Drum {
+    @ticks_left_on(drum.key)
+      == if step.drums & drum.bit() != 0 { drum.ticks } else { (old self).ticks_left_on(drum.key) }
+  }
+
+  // A drum that's struck again is a new note, so no note's count is ever topped up.
+  claim every voice, slot in voices.playing {
+    if slot is some(note) and note.part is :drums and voices.keeps(old voices, voice) {
+      @ticks_left_on(note.key) == (old self).ticks_left_on(note.key)
+    }
+  }
+
   claim if (old self).is_counting(old voices) { @is_counting(voices) }
   claim every voice, slot in voices.playing {
     if slot is some(note) { note.part is :drums or slot == old voices.playing[voice] }

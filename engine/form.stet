@@ -42,6 +42,8 @@ pub fn Form.new(take styles: List<Style>) -> Form {
   Form { styles }
 }
 
+pub spec fn Form.header(self) -> Header { @styles[@style].header }
+
 pub fn Form.is_on_beat(self) -> Bool {
   @transport is :playing(position) and position.tick % ticks_per_beat == 0
 }

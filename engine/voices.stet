@@ -20,10 +20,27 @@ pub type Voices {
   }
   claim every voice in @count..max_voices { @playing[voice] is none }
   claim every event in @events { event.voice < @count }
+  claim every method except [clear_events] { @follows(old self) }
 
 pub fn Voices.new(count: VoiceCount) -> Voices { Voices { count } }
 
 pub spec fn Voices.melody_events(self) -> Int { @events.count(event => event.note.part is :melody) }
+
+pub spec fn Voices.events_on(self, voice: Int) -> Int {
+  @events.count(event => event.voice == voice)
+}
+
+// Whether a voice has been left alone since `before`, and not even stopped and started again.
+pub spec fn Voices.keeps(self, before: Voices, voice: Voice) -> Bool {
+  @events_on(voice) == before.events_on(voice) and @playing[voice] == before.playing[voice]
+}
+
+// Whether each voice has either been left alone, or has a new event to show for it.
+pub spec fn Voices.follows(self, before: Voices) -> Bool {
+  every voice in 0..max_voices {
+    @keeps(before, voice) or @events_on(voice) > before.events_on(voice)
+  }
+}
 
 pub fn Voices.clear_events(edit self) {
   @earlier_events = proof_only(@earlier_events + @events)
@@ -38,6 +55,12 @@ pub fn Voices.is_playing(self, part: Part, key: Key) -> Bool {
 pub fn Voices.start(edit self, at: Frame, note: Note) {
   claim every voice, slot in @playing {
     slot is none or slot == note or slot == old @playing[voice]
+  }
+
+  claim every voice, slot in old @playing {
+    if slot is some(other) and other.part == note.part and other.key == note.key {
+      not @keeps(old self, voice)
+    }
   }
 
   // The player is always heard, and no other part's note starts or stops one of theirs.
@@ -66,6 +89,10 @@ pub fn Voices.stop(edit self, at: Frame, part: Part, key: Key) {
 
 pub fn Voices.stop_where(edit self, at: Frame, should_stop: pure fn(Note) -> Bool) {
   claim every voice in 0..max_voices { @playing[voice] == kept(old @playing[voice], should_stop) }
+  claim every voice in 0..max_voices {
+    @playing[voice] != old @playing[voice] or @keeps(old self, voice)
+  }
+
   claim if every note: Note { note.part is not :melody or not should_stop(note) } {
     @melody_events() == (old self).melody_events()
   }
