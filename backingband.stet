@@ -19,6 +19,8 @@ import ./engine/synth
 import ./engine/voices { Voices }
 import ./engine/voicing { is_in_chord }
 
+part rules/lengths, rules/melody
+
 pub type Frame = notes.Frame
 pub type Rate = notes.Rate
 pub type Key = notes.Key
@@ -153,6 +155,11 @@ pub fn Band.transport(self) -> Transport { @form.transport }
 // Plays the frames from `now` up to but not including `until`, and leaves the result in `notes`.
 // The inputs have to be in order, and inside those frames. A call that fails changes nothing.
 pub fn Band.play(edit self, inputs: [TimedInput], until: Frame) fails PlayError {
+  spec lowest_key = (old self).lowest_melody_key(inputs)
+  spec has_room = (old @voices).melody_voices()
+      + inputs.count(timed => is_melody_press(timed.input, lowest_key))
+    <= old @voices.count
+
   claim never panics
   claim terminates
   claim fails == not (old self).accepts(inputs, until)
@@ -179,10 +186,35 @@ pub fn Band.play(edit self, inputs: [TimedInput], until: Frame) fails PlayError 
 
   // Only the player's keys and all_off start or stop a melody note.
   claim if succeeds and inputs.all(timed => not touches_keys(timed.input)) {
-    @voices.melody_events() == 0
+    @voices.melody_events().is_empty()
   }
 
-  claim @voices.count == old @voices.count
+  claim if succeeds {
+    every event in @voices.melody_events() {
+      any timed in inputs { causes(timed.at, timed.input, event, lowest_key) }
+    }
+  }
+
+  // Each of the right hand's keys sounds on its own frame.
+  claim if succeeds {
+    every timed in inputs {
+      if timed.input is :press(key, velocity) and key >= @split {
+        @has_started(timed.at, key, velocity)
+      }
+    }
+  }
+
+  // Whatever the left hand and the band do, a melody note sounds on until its own key is touched,
+  // unless the melody itself asks for more voices than there are.
+  claim if succeeds and has_room {
+    every voice, slot in old @voices.playing {
+      if is_held_through(slot, inputs) {
+        @voices.playing[voice] == slot and @voices.events_on(voice) == 0
+      }
+    }
+  }
+
+  claim @voices.count == old @voices.count and @split == old @split
   claim every event in @notes() { event.voice < @voices.count }
 
   @check(inputs, until)
@@ -190,6 +222,27 @@ pub fn Band.play(edit self, inputs: [TimedInput], until: Frame) fails PlayError 
   @voices.clear_events()
   for index, timed in inputs {
     invariant if index > 0 and inputs[index - 1].input is :all_off { @is_idle() and @is_silent() }
+    invariant lowest_key == 0 or (lowest_key == @split and @form.plays_on())
+    invariant every event in @voices.melody_events() {
+      any cause in inputs { causes(cause.at, cause.input, event, lowest_key) }
+    }
+
+    invariant every done in inputs[..index] {
+      if done.input is :press(key, velocity) and key >= @split {
+        @has_started(done.at, key, velocity)
+      }
+    }
+
+    invariant @voices.melody_voices()
+      <= (old @voices).melody_voices()
+        + inputs[..index].count(done => is_melody_press(done.input, lowest_key))
+    invariant if has_room {
+      every voice, slot in old @voices.playing {
+        if is_held_through(slot, inputs) {
+          @voices.playing[voice] == slot and @voices.events_on(voice) == 0
+        }
+      }
+    }
 
     @run_until(timed.at)
     @handle(timed.at, timed.input)
@@ -204,39 +257,6 @@ pub fn Band.notes(self) -> [NoteEvent] { @voices.events }
 
 // Every event that the band has ever returned.
 spec fn Band.history(self) -> [NoteEvent] { @voices.earlier_events + @voices.events }
-
-// How many more ticks one of the band's notes may last.
-spec fn Band.ticks_left(self, note: Note) -> Int {
-  match note.part {
-    :bass => @bass.ticks_left
-    :harmony => @harmony.ticks_left
-    :drums => @drummer.ticks_left_on(note.key)
-    :melody => 0
-  }
-}
-
-// Whether each of the band's notes that has sounded since `before` is this much nearer its end.
-spec fn Band.has_counted(self, before: Band, ticks: Int) -> Bool {
-  @voices.follows(before.voices) and every voice, slot in @voices.playing {
-    if slot is some(note) and note.part is not :melody and @voices.keeps(before.voices, voice) {
-      @ticks_left(note) == before.ticks_left(note) - ticks
-    }
-  }
-}
-
-// Whether the strokes and drums of a step have their full lengths still to go.
-spec fn Band.has_begun(self, step: Step) -> Bool {
-  steps_per_beat = @form.header().steps_per_beat
-  (if step.bass is some(stroke) { @bass.ticks_left * steps_per_beat == stroke.length * 24 })
-    and (if step.harmony is some(stroke) {
-      @harmony.ticks_left * steps_per_beat == stroke.length * 24
-    })
-    and every drum: Drum {
-      if step.drums & drum.bit() != 0 { @drummer.ticks_left_on(drum.key) == drum.ticks }
-    }
-}
-
-spec fn touches_keys(input: Input) -> Bool { input is :press(_, _) | :release(_) | :all_off }
 
 spec fn Band.is_idle(self) -> Bool { not @form.is_running() and @hand.settles_at() is none }
 
@@ -270,11 +290,27 @@ fn Band.check(self, inputs: [TimedInput], until: Frame) fails PlayError {
 fn Band.handle(edit self, at: Frame, input: Input) {
   proved require if input is :select_style(index) { index < @form.styles.size }
 
+  spec lowest_key = if old @form.transport is :stopped { 0 } else { old @split }
+
   claim @chord == old @chord
   claim if input is :fill { identical(self, Band { ..old self, form: @form }) }
   claim if input is :fill { @form.is_in_step_with(old @form) }
   claim if input is :all_off { @is_idle() and @is_silent() }
-  claim if not touches_keys(input) { @voices.melody_events() == (old @voices).melody_events() }
+  claim if not touches_keys(input) { @voices.keeps_melody(old @voices) }
+  claim if (old @form).plays_on() and not ends_the_song(input) { @form.plays_on() }
+  claim @voices.adds_to_melody(old @voices, event => causes(at, input, event, lowest_key))
+  claim if input is :press(key, velocity) and key >= lowest_key { @has_started(at, key, velocity) }
+  claim @voices.melody_voices()
+    <= (old @voices).melody_voices() + Int(is_melody_press(input, lowest_key))
+  claim if (old @voices).melody_voices() < @voices.count or not is_melody_press(input, lowest_key) {
+    every voice, slot in old @voices.playing {
+      if slot is some(note) and note.part is :melody and not touches_key(input, note.key) {
+        @voices.keeps(old @voices, voice)
+      }
+    }
+  }
+
+  claim if input is :release(key) { not @voices.is_playing(:melody, key) }
 
   match input {
     :press(key, velocity) => @press(at, key, velocity)
@@ -318,6 +354,8 @@ fn Band.start(edit self, at: Frame, section: Section) {
 }
 
 fn Band.stop(edit self, at: Frame) {
+  claim @voices.keeps_melody(old @voices)
+
   @form.stop()
   silence(edit @drummer, edit @bass, edit @harmony, edit @voices, at)
 }
@@ -339,8 +377,9 @@ fn silence(
 // Does everything that falls due before a frame. A chord that settles on a tick is read first.
 fn Band.run_until(edit self, until: Frame) {
   claim if (old self).is_idle() { identical(self, old self) }
+  claim if (old @form).plays_on() { @form.plays_on() }
   claim if (old @hand).chord() is none { @chord == old @chord }
-  claim @voices.melody_events() == (old @voices).melody_events()
+  claim @voices.keeps_melody(old @voices)
 
   loop {
     decreases (@hand.readings_left(), max(0, until - @clock.next_tick))
@@ -369,7 +408,7 @@ fn Band.read_chord(edit self, at: Frame) {
     @hand.readings_left() < (old @hand).readings_left()
   }
 
-  claim @voices.melody_events() == (old @voices).melody_events()
+  claim @voices.keeps_melody(old @voices)
 
   chord = @hand.settle(at) else return
   if @form.transport is :waiting_for_chord(section) { @start(at, section) }
@@ -398,7 +437,7 @@ fn Band.tick(edit self, at: Frame) {
 
   claim @clock.next_tick > old @clock.next_tick
   claim @hand.readings_left() == (old @hand).readings_left()
-  claim @voices.melody_events() == (old @voices).melody_events()
+  claim @voices.keeps_melody(old @voices)
 
   @clock.advance()
   @form.advance()
@@ -418,7 +457,7 @@ fn Band.play_step(edit self, at: Frame, step: Step) {
   proved require @form.transport is :playing(_)
 
   claim @has_begun(step)
-  claim @voices.melody_events() == (old @voices).melody_events()
+  claim @voices.keeps_melody(old @voices)
 
   ticks = @form.ticks_per_step()
   is_on_beat = @form.is_on_beat()

@@ -278,3 +278,16 @@ test "the waits, the beat and the taps take the same time at an audio rate" {
 test "the defaults are 44,100 frames a second, 16 voices and middle C" {
   expect Options {} == Options { rate: 44_100, voices: 16, split: 60 }
 }
+
+test "a held melody note sounds on while the left hand changes chord, even with one voice" {
+  var band = Band.new(styles.all(), Options { rate: 1000, voices: each(1, 2, 16) })
+
+  // C major's harmony has this key too.
+  band.play([at(0, :start(:main)), at(0, :press(60, 90))], 1)
+  inputs = press_all(100, c_major)
+    + release_all(600, c_major)
+    + press_all(600, [47, 50, 55])
+    + [at(700, :fill), at(700, :select_style(1))]
+  expect score(band.hear(inputs, 5000), :melody) == "" and band.chord?.root == 7
+  expect score(band.hear(release_all(5000, [60]), 5001), :melody) == "5000-60"
+}

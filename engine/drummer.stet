@@ -28,7 +28,7 @@ pub spec fn Drummer.is_counting(self, voices: Voices) -> Bool {
 }
 
 pub fn Drummer.count_tick(edit self, edit voices: Voices, at: Frame) {
-  claim voices.follows(old voices)
+  claim voices.follows(old voices) and voices.keeps_melody(old voices)
   claim every i, left in @ticks_left { left == max(Int(old @ticks_left[i]) - 1, 0) }
   claim every voice, slot in old voices.playing {
     if slot is some(note) and (note.part is not :drums or (old self).ticks_left_on(note.key) > 1) {
@@ -47,7 +47,7 @@ pub fn Drummer.count_tick(edit self, edit voices: Voices, at: Frame) {
 }
 
 pub fn Drummer.strike(edit self, edit voices: Voices, at: Frame, step: Step) {
-  claim voices.follows(old voices)
+  claim voices.follows(old voices) and voices.keeps_melody(old voices)
   claim every drum: Drum {
     @ticks_left_on(drum.key)
       == if step.drums & drum.bit() != 0 { drum.ticks } else { (old self).ticks_left_on(drum.key) }

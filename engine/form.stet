@@ -51,6 +51,15 @@ pub fn Form.is_on_beat(self) -> Bool {
 // Whether the clock's ticks are wanted.
 pub fn Form.is_running(self) -> Bool { @transport is :starting(_) | :playing(_) }
 
+// Whether the band will play on until it's told to end or to stop.
+pub spec fn Form.plays_on(self) -> Bool {
+  not @is_ending_asked and match @transport {
+    :starting(section) => section is not :ending
+    :playing(position) => position.section is not :ending
+    :stopped | :waiting_for_chord(_) => false
+  }
+}
+
 pub fn Form.start(edit self, section: Section) { @transport = :starting(section) }
 
 pub fn Form.wait_for_chord(edit self, section: Section) { @transport = :waiting_for_chord(section) }

@@ -28,6 +28,8 @@ pub fn Player.new(role: Role) -> Player { Player { role } }
 
 // Ends the stroke, if there is one.
 pub fn Player.rest(edit self, edit voices: Voices, at: Frame) {
+  claim voices.follows(old voices) and voices.keeps_melody(old voices)
+
   @ticks_left = 0
   part = @role.part()
   voices.stop_where(at, note => note.part == part)
@@ -55,7 +57,7 @@ pub fn Player.begin(
 
 // Starts each of the stroke's notes that isn't already sounding.
 pub fn Player.sound(self, edit voices: Voices, at: Frame, chord: Chord) {
-  claim voices.follows(old voices)
+  claim voices.follows(old voices) and voices.keeps_melody(old voices)
   claim every voice, slot in voices.playing {
     if slot is some(note) and slot != old voices.playing[voice] {
       note.part == @role.part() and is_in_chord(note.key, chord)
@@ -73,7 +75,7 @@ pub fn Player.sound(self, edit voices: Voices, at: Frame, chord: Chord) {
 
 // Moves what's left of the stroke to a new chord. Notes that it shares with the last are held.
 pub fn Player.bend(self, edit voices: Voices, at: Frame, chord: Chord) {
-  claim voices.follows(old voices)
+  claim voices.follows(old voices) and voices.keeps_melody(old voices)
   claim every voice, slot in voices.playing {
     if slot is some(note) {
       (slot == old voices.playing[voice] or (note.part == @role.part() and @ticks_left > 1))

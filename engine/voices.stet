@@ -24,7 +24,13 @@ pub type Voices {
 
 pub fn Voices.new(count: VoiceCount) -> Voices { Voices { count } }
 
-pub spec fn Voices.melody_events(self) -> Int { @events.count(event => event.note.part is :melody) }
+pub spec fn Voices.melody_events(self) -> [NoteEvent] {
+  @events.filter(event => event.note.part is :melody)
+}
+
+pub spec fn Voices.melody_voices(self) -> Int { @playing.count(slot => is_melody(slot)) }
+
+spec fn is_melody(slot: Note?) -> Bool { slot is some(note) and note.part is :melody }
 
 pub spec fn Voices.events_on(self, voice: Int) -> Int {
   @events.count(event => event.voice == voice)
@@ -40,6 +46,32 @@ pub spec fn Voices.follows(self, before: Voices) -> Bool {
   every voice in 0..max_voices {
     @keeps(before, voice) or @events_on(voice) > before.events_on(voice)
   }
+}
+
+// Whether no melody note has started or stopped since `before`.
+pub spec fn Voices.keeps_melody(self, before: Voices) -> Bool {
+  @melody_events() == before.melody_events()
+    and @melody_voices() == before.melody_voices()
+    and every voice, slot in before.playing {
+      if is_melody(slot) { @keeps(before, voice) }
+    }
+}
+
+// Whether each melody note has been left alone since `before`, apart from one key's.
+pub spec fn Voices.keeps_other_keys(self, before: Voices, key: Int) -> Bool {
+  every voice, slot in before.playing {
+    if slot is some(note) and note.part is :melody and note.key != key { @keeps(before, voice) }
+  }
+}
+
+// Whether the melody's events are those of `before`, and perhaps some more that pass a test.
+pub spec fn Voices.adds_to_melody(
+  self,
+  before: Voices,
+  is_allowed: pure fn(NoteEvent) -> Bool,
+) -> Bool {
+  (every event in before.melody_events() { @melody_events().has(event) })
+    and every event in @melody_events() { before.melody_events().has(event) or is_allowed(event) }
 }
 
 pub fn Voices.clear_events(edit self) {
@@ -67,13 +99,26 @@ pub fn Voices.start(edit self, at: Frame, note: Note) {
   claim if note.part is :melody {
     @events.last() is some(last) and last.action is :start and last.note == note and last.at == at
   } else {
-    @melody_events() == (old self).melody_events()
+    @keeps_melody(old self)
   }
+
+  // The melody only takes a voice from itself when the band has none to give.
+  claim if (old self).melody_voices() < @count { @keeps_other_keys(old self, note.key) }
+  claim @melody_voices() <= (old self).melody_voices() + 1
+  claim @adds_to_melody(
+    old self,
+    event => event.at == at and (event.action is :stop or event.note == note),
+  )
 
   // A part never has one key down twice, since a MIDI instrument couldn't tell the two apart.
   @stop(at, note.part, note.key)
 
   voice = @free_voice() else @voice_to_take(at, note.part) else return
+  prove if is_melody(@playing[voice]) { @melody_voices() >= @count } by {
+    prove every slot in @playing[..@count] { is_melody(slot) }
+    prove @playing[..@count].count(slot => is_melody(slot)) == @count
+  }
+
   @silence(at, voice)
   @playing[voice] = note
   @changed_at[voice] = at
@@ -82,19 +127,29 @@ pub fn Voices.start(edit self, at: Frame, note: Note) {
 
 // Does nothing if the note never got a voice, or has lost it.
 pub fn Voices.stop(edit self, at: Frame, part: Part, key: Key) {
-  claim if part is not :melody { @melody_events() == (old self).melody_events() }
+  claim if part is not :melody { @keeps_melody(old self) }
+  claim @keeps_other_keys(old self, key) and @melody_voices() <= (old self).melody_voices()
+  claim @adds_to_melody(
+    old self,
+    event => event.at == at and event.action is :stop and event.note.key == key,
+  )
 
   @stop_where(at, note => note.part == part and note.key == key)
 }
 
 pub fn Voices.stop_where(edit self, at: Frame, should_stop: pure fn(Note) -> Bool) {
+  claim @melody_voices() <= (old self).melody_voices()
+  claim @adds_to_melody(
+    old self,
+    event => event.at == at and event.action is :stop and should_stop(event.note),
+  )
   claim every voice in 0..max_voices { @playing[voice] == kept(old @playing[voice], should_stop) }
   claim every voice in 0..max_voices {
     @playing[voice] != old @playing[voice] or @keeps(old self, voice)
   }
 
   claim if every note: Note { note.part is not :melody or not should_stop(note) } {
-    @melody_events() == (old self).melody_events()
+    @keeps_melody(old self)
   }
 
   for voice in 0..@count {
@@ -111,7 +166,7 @@ spec fn kept(slot: Note?, should_stop: pure fn(Note) -> Bool) -> Note? {
 
 fn Voices.silence(edit self, at: Frame, voice: Voice) {
   claim if not (old @playing[voice] is some(note) and note.part is :melody) {
-    @melody_events() == (old self).melody_events()
+    @keeps_melody(old self)
   }
 
   note = @playing[voice].take() else return
@@ -121,7 +176,11 @@ fn Voices.silence(edit self, at: Frame, voice: Voice) {
 
 // Returns the voice that has been free for longest, so that the others' last notes can die away.
 fn Voices.free_voice(self) -> Voice? {
-  claim if result is some(voice) { @playing[voice] is none } else { @playing[0] is not none }
+  claim if result is some(voice) {
+    @playing[voice] is none
+  } else {
+    every voice in 0..@count { @playing[voice] is not none }
+  }
 
   var best: Voice? = none
   for voice in 0..@count {
@@ -141,6 +200,9 @@ fn Voices.voice_to_take(self, at: Frame, taker: Part) -> Voice? {
   }
 
   claim if taker is :melody and @playing[0] is not none { result is not none }
+  claim if result is some(voice) and is_melody(@playing[voice]) {
+    every other in 0..@count { @playing[other] is none or is_melody(@playing[other]) }
+  }
 
   var best: Voice? = none, best_cost = (0, 0, 0)
   for voice in 0..@count {
