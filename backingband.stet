@@ -7,7 +7,7 @@ must only panic explicitly
 must terminate
 
 import ./engine/beat { BeatClock, Taps }
-import ./engine/chords
+import ./engine/chords { is_in_chord }
 import ./engine/drummer { Drummer }
 import ./engine/form { Form }
 import ./engine/hand { Hand }
@@ -17,9 +17,8 @@ import ./engine/player { Player }
 import ./engine/style { Drum, Step }
 import ./engine/synth
 import ./engine/voices { Voices }
-import ./engine/voicing { is_in_chord }
 
-part rules/lengths, rules/melody
+part rules/left_hand, rules/lengths, rules/melody
 
 pub type Frame = notes.Frame
 pub type Rate = notes.Rate
@@ -113,6 +112,11 @@ pub type Band {
   voices: Voices,
 }
   claim @bass.role is :bass and @harmony.role is :harmony
+  // Once the left hand has settled on a chord, that's the band's chord.
+  claim if @hand.settles_at() is none and @hand.chord() is some(held) { @chord == held }
+  claim every key: Key {
+    if @hand.is_down(key) { key < @split }
+  }
   // Each bass or harmony note that's sounding is a note of the current chord.
   claim every slot in @voices.playing {
     if slot is some(note) and note.part is :bass | :harmony {
@@ -175,6 +179,16 @@ pub fn Band.play(edit self, inputs: [TimedInput], until: Frame) fails PlayError 
     every voice in 0..notes.max_voices { notes.sounding(@history(), voice) is none }
   }
 
+  // The chord is the last one that the left hand played. If no reading of its keys is a chord, the
+  // previous one stays.
+  claim if succeeds {
+    @chord == (chord_played(old @hand, @split, inputs, until) else old @chord)
+  }
+
+  claim if succeeds {
+    identical(@hand, hand_after(old @hand, @split, inputs).rested_until(until))
+  }
+
   // What's left sounding, apart from the melody, belongs to a band that's playing the current
   // chord.
   claim every voice in 0..notes.max_voices {
@@ -222,6 +236,14 @@ pub fn Band.play(edit self, inputs: [TimedInput], until: Frame) fails PlayError 
   @voices.clear_events()
   for index, timed in inputs {
     invariant if index > 0 and inputs[index - 1].input is :all_off { @is_idle() and @is_silent() }
+    invariant identical(@hand, hand_after(old @hand, @split, inputs[..index]))
+    invariant @chord
+      == if index == 0 {
+        old @chord
+      } else {
+        chord_played(old @hand, @split, inputs[..index - 1], inputs[index - 1].at) else old @chord
+      }
+
     invariant lowest_key == 0 or (lowest_key == @split and @form.plays_on())
     invariant every event in @voices.melody_events() {
       any cause in inputs { causes(cause.at, cause.input, event, lowest_key) }
@@ -293,6 +315,7 @@ fn Band.handle(edit self, at: Frame, input: Input) {
   spec lowest_key = if old @form.transport is :stopped { 0 } else { old @split }
 
   claim @chord == old @chord
+  claim identical(@hand, moved(old @hand, @split, TimedInput { at, input }))
   claim if input is :fill { identical(self, Band { ..old self, form: @form }) }
   claim if input is :fill { @form.is_in_step_with(old @form) }
   claim if input is :all_off { @is_idle() and @is_silent() }
@@ -379,11 +402,15 @@ fn Band.run_until(edit self, until: Frame) {
   claim if (old self).is_idle() { identical(self, old self) }
   claim if (old @form).plays_on() { @form.plays_on() }
   claim if (old @hand).chord() is none { @chord == old @chord }
+  claim @chord == ((old @hand).chord_read_before(until) else old @chord)
+  claim identical(@hand, (old @hand).rested_until(until))
   claim @voices.keeps_melody(old @voices)
 
   loop {
     decreases (@hand.readings_left(), max(0, until - @clock.next_tick))
-    invariant if (old @hand).chord() is none { @hand.chord() is none and @chord == old @chord }
+    invariant identical(@hand.rested_until(until), (old @hand).rested_until(until))
+    invariant (@hand.chord_read_before(until) else @chord)
+      == ((old @hand).chord_read_before(until) else old @chord)
 
     tick_at: Size = if @form.is_running() { @clock.next_tick } else { until }
     if @hand.settles_at() is some(at) and at <= tick_at and at < until {
@@ -404,6 +431,7 @@ fn Band.read_chord(edit self, at: Frame) {
     identical(self, Band { ..old self, hand: @hand }) and @hand.chord() is none
   }
 
+  claim identical(@hand, (old @hand).settled(at))
   claim if (old @hand).settles_at() is not none {
     @hand.readings_left() < (old @hand).readings_left()
   }
@@ -411,12 +439,13 @@ fn Band.read_chord(edit self, at: Frame) {
   claim @voices.keeps_melody(old @voices)
 
   chord = @hand.settle(at) else return
-  if @form.transport is :waiting_for_chord(section) { @start(at, section) }
-  if @chord == chord { return }
+  if @chord != chord {
+    @chord = chord
+    @bass.bend(edit @voices, at, chord)
+    @harmony.bend(edit @voices, at, chord)
+  }
 
-  @chord = chord
-  @bass.bend(edit @voices, at, chord)
-  @harmony.bend(edit @voices, at, chord)
+  if @form.transport is :waiting_for_chord(section) { @start(at, section) }
 }
 
 fn Band.tick(edit self, at: Frame) {

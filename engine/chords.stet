@@ -40,11 +40,27 @@ pub fn Chord.notes(self) -> NoteMask {
     | bit_of(@root + @quality.top)
 }
 
+pub spec fn is_in_chord(key: Int, chord: Chord) -> Bool {
+  above_root = (key - chord.root).floor_mod(12)
+  above_root == 0
+    or above_root == chord.quality.third
+    or above_root == chord.quality.fifth
+    or above_root == chord.quality.top
+}
+
 pub fn bit_of(key: Key) -> NoteMask { u32(1) << (key % 12) }
 
 // Returns the chord that these notes make, if they make one. Where they have several names, as C6
 // and Am7 do, the lowest key is the root if it can be, and otherwise the earlier Quality wins.
 pub fn recognize(held: NoteMask, lowest: PitchClass) -> Chord? {
+  // A handful with a stray note, or without a chord's root and third, is never taken for that
+  // chord.
+  claim if result is some(chord) {
+    held & ~chord.notes() == 0
+      and held & bit_of(chord.root) != 0
+      and held & bit_of(chord.root + chord.quality.third) != 0
+  }
+
   if quality_of(rotate_down(held, lowest)) is some(quality) {
     return Chord { root: lowest, quality }
   }

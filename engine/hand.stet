@@ -27,13 +27,29 @@ pub type Hand {
 
 pub fn Hand.new(rate: Rate) -> Hand { Hand { rate } }
 
+spec fn has_key(keys: Keys, key: Key) -> Bool { (keys[key / 12] >> (key % 12)) & 1 == 1 }
+
+pub spec fn Hand.is_down(self, key: Key) -> Bool { has_key(@held, key) }
+
 pub fn Hand.press(edit self, at: Frame, key: Key) {
+  claim every other: Key {
+    @is_down(other) == (other == key or (old self).is_down(other))
+  }
+
+  claim @settles_at() == at + @rate / 25
+
   @held[key / 12] |= bit_of(key)
   @struck[key / 12] |= bit_of(key)
   @wait = :after_press(at + @rate * press_wait_ms / 1000)
 }
 
 pub fn Hand.release(edit self, at: Frame, key: Key) {
+  claim every other: Key {
+    @is_down(other) == (other != key and (old self).is_down(other))
+  }
+
+  claim if not (old self).is_down(key) { identical(self, old self) }
+
   if @held[key / 12] & bit_of(key) == 0 { return }
   @held[key / 12] ^= bit_of(key)
 
@@ -43,6 +59,8 @@ pub fn Hand.release(edit self, at: Frame, key: Key) {
 }
 
 pub fn Hand.forget(edit self) {
+  claim @chord() is none
+
   @held = no_keys
   @struck = no_keys
   @wait = :idle
@@ -65,9 +83,11 @@ pub fn Hand.readings_left(self) -> Size {
 pub fn Hand.settle(edit self, at: Frame) -> Chord? {
   claim result == (old self).chord()
   claim if result is none { @chord() is none }
+  claim if @settles_at() is none { @chord() == result }
   claim if (old self).settles_at() is not none { @readings_left() < (old self).readings_left() }
 
   chord = @chord()
+  prove if @struck == no_keys { @held_or_struck() == @held }
 
   // If a key was only brushed, the keys that stay down get the last word.
   @wait = if @wait is :after_release(_) or @held_or_struck() == @held {
@@ -77,11 +97,46 @@ pub fn Hand.settle(edit self, at: Frame) -> Chord? {
   }
 
   @struck = no_keys
+  prove @held_or_struck() == @held
   chord
 }
 
+pub spec fn Hand.settled(self, at: Frame) -> Hand {
+  var next = self
+  _ = next.settle(at)
+  next
+}
+
+// The hand after each reading that's due before `until`, if its keys stay as they are.
+pub spec fn Hand.rested_until(self, until: Frame) -> Hand {
+  decreases @readings_left()
+
+  if @settles_at() is some(at) and at < until { @settled(at).rested_until(until) } else { self }
+}
+
+// The last chord that those readings find.
+pub spec fn Hand.chord_read_before(self, until: Frame) -> Chord? {
+  decreases @readings_left()
+  claim if @chord() is none { result is none }
+
+  if @settles_at() is some(at) and at < until {
+    @settled(at).chord_read_before(until) else @chord()
+  } else {
+    none
+  }
+}
+
 // A quick stab counts as a chord even though its keys are already up.
-pub fn Hand.chord(self) -> Chord? { chord_of(@held_or_struck()) else chord_of(@held) }
+pub fn Hand.chord(self) -> Chord? {
+  // No chord is read while a key that's outside it is down.
+  claim if result is some(chord) {
+    every key: Key {
+      if @is_down(key) { chord.notes() & bit_of(key) != 0 }
+    }
+  }
+
+  chord_of(@held_or_struck()) else chord_of(@held)
+}
 
 fn Hand.held_or_struck(self) -> Keys {
   claim every octave in 0..result.size { result[octave] == @held[octave] | @struck[octave] }
@@ -96,8 +151,14 @@ fn Hand.release_wait(self, at: Frame) -> Wait {
 }
 
 fn chord_of(keys: Keys) -> Chord? {
+  claim if result is some(chord) {
+    every octave in keys { octave & ~chord.notes() == 0 }
+  }
+
   var all_octaves: NoteMask = 0, lowest_octave: NoteMask = 0
-  for octave in reverse keys {
+  for at, octave in reverse keys {
+    invariant every done in at..keys.size { keys[done] & ~all_octaves == 0 }
+
     all_octaves |= octave
     if octave != 0 { lowest_octave = octave }
   }

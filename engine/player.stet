@@ -1,11 +1,11 @@
 // Plays the bass or the harmony, one stroke at a time. It remembers the stroke's tones and not its
 // keys, so that it can move to a new chord in the middle of one.
 
-import ./chords { Chord }
+import ./chords { Chord, is_in_chord }
 import ./notes { Frame, Key, Note, Part, Velocity }
 import ./style { Count, Stroke, tone_count }
 import ./voices { Voices }
-import ./voicing { Tone, bass_key, harmony_key, is_in_chord }
+import ./voicing { Tone, bass_key, harmony_key }
 
 pub type Role = bass | harmony
 

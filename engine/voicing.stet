@@ -1,6 +1,6 @@
 // Bends a pattern to a chord. A pattern names tones and not keys, and this turns them into keys.
 
-import ./chords { Chord }
+import ./chords { Chord, is_in_chord }
 import ./notes { Key }
 import ./style { tone_count }
 
@@ -33,12 +33,4 @@ pub fn harmony_key(chord: Chord, tone: Tone) -> Key {
   var above = octave | (octave << 12)
   for _ in 0..tone { above &= above -% 1 }
   lowest_harmony_key + above.trailing_zeros()
-}
-
-pub spec fn is_in_chord(key: Int, chord: Chord) -> Bool {
-  above_root = (key - chord.root).floor_mod(12)
-  above_root == 0
-    or above_root == chord.quality.third
-    or above_root == chord.quality.fifth
-    or above_root == chord.quality.top
 }
