@@ -18,7 +18,7 @@ import ./engine/style { Drum, Step }
 import ./engine/synth
 import ./engine/voices { Voices }
 
-part rules/left_hand, rules/lengths, rules/melody
+part rules/left_hand, rules/lengths, rules/melody, rules/timing
 
 pub type Frame = notes.Frame
 pub type Rate = notes.Rate
@@ -159,6 +159,7 @@ pub fn Band.transport(self) -> Transport { @form.transport }
 // Plays the frames from `now` up to but not including `until`, and leaves the result in `notes`.
 // The inputs have to be in order, and inside those frames. A call that fails changes nothing.
 pub fn Band.play(edit self, inputs: [TimedInput], until: Frame) fails PlayError {
+  spec keeper = (old self).timekeeper()
   spec lowest_key = (old self).lowest_melody_key(inputs)
   spec has_room = (old @voices).melody_voices()
       + inputs.count(timed => is_melody_press(timed.input, lowest_key))
@@ -187,6 +188,11 @@ pub fn Band.play(edit self, inputs: [TimedInput], until: Frame) fails PlayError 
 
   claim if succeeds {
     identical(@hand, hand_after(old @hand, @split, inputs).rested_until(until))
+  }
+
+  // The clock and the place in the song are where they'd be if there had never been a fill.
+  claim if succeeds {
+    identical(@timekeeper(), keeper.after(without_fills(inputs)).run_until(until))
   }
 
   // What's left sounding, apart from the melody, belongs to a band that's playing the current
@@ -244,6 +250,10 @@ pub fn Band.play(edit self, inputs: [TimedInput], until: Frame) fails PlayError 
         chord_played(old @hand, @split, inputs[..index - 1], inputs[index - 1].at) else old @chord
       }
 
+    invariant identical(
+      @timekeeper().run_until(inputs.get(index)?.at else until),
+      keeper.after(without_fills(inputs[..index])).run_until(inputs.get(index)?.at else until),
+    )
     invariant lowest_key == 0 or (lowest_key == @split and @form.plays_on())
     invariant every event in @voices.melody_events() {
       any cause in inputs { causes(cause.at, cause.input, event, lowest_key) }
@@ -266,6 +276,13 @@ pub fn Band.play(edit self, inputs: [TimedInput], until: Frame) fails PlayError 
       }
     }
 
+    proof pausing_changes_nothing(
+      keeper.after(without_fills(inputs[..index])),
+      timed.at,
+      inputs.get(index + 1)?.at else until,
+    )
+    prove without_fills(inputs[..index + 1])
+      == without_fills(inputs[..index]) + without_fills([timed])
     @run_until(timed.at)
     @handle(timed.at, timed.input)
   }
@@ -315,6 +332,14 @@ fn Band.handle(edit self, at: Frame, input: Input) {
   spec lowest_key = if old @form.transport is :stopped { 0 } else { old @split }
 
   claim @chord == old @chord
+  claim identical(
+    @timekeeper(),
+    if input is :fill {
+      (old self).timekeeper()
+    } else {
+      (old self).timekeeper().given(TimedInput { at, input })
+    },
+  )
   claim identical(@hand, moved(old @hand, @split, TimedInput { at, input }))
   claim if input is :fill { identical(self, Band { ..old self, form: @form }) }
   claim if input is :fill { @form.is_in_step_with(old @form) }
@@ -404,11 +429,13 @@ fn Band.run_until(edit self, until: Frame) {
   claim if (old @hand).chord() is none { @chord == old @chord }
   claim @chord == ((old @hand).chord_read_before(until) else old @chord)
   claim identical(@hand, (old @hand).rested_until(until))
+  claim identical(@timekeeper(), (old self).timekeeper().run_until(until))
   claim @voices.keeps_melody(old @voices)
 
   loop {
     decreases (@hand.readings_left(), max(0, until - @clock.next_tick))
     invariant identical(@hand.rested_until(until), (old @hand).rested_until(until))
+    invariant identical(@timekeeper().run_until(until), (old self).timekeeper().run_until(until))
     invariant (@hand.chord_read_before(until) else @chord)
       == ((old @hand).chord_read_before(until) else old @chord)
 
@@ -432,6 +459,7 @@ fn Band.read_chord(edit self, at: Frame) {
   }
 
   claim identical(@hand, (old @hand).settled(at))
+  claim identical(@timekeeper(), (old self).timekeeper().listened(at))
   claim if (old @hand).settles_at() is not none {
     @hand.readings_left() < (old @hand).readings_left()
   }
@@ -465,6 +493,7 @@ fn Band.tick(edit self, at: Frame) {
   }
 
   claim @clock.next_tick > old @clock.next_tick
+  claim identical(@timekeeper(), (old self).timekeeper().ticked())
   claim @hand.readings_left() == (old @hand).readings_left()
   claim @voices.keeps_melody(old @voices)
 

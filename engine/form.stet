@@ -92,6 +92,10 @@ pub spec fn Form.is_in_step_with(self, other: Form) -> Bool {
     and @is_ending_asked == other.is_ending_asked
 }
 
+pub spec fn Form.without_fills(self) -> Form {
+  Form { ..self, is_fill_asked: false, is_filling: false, has_crash: false }
+}
+
 // This is only here for its claim: whatever their fills are doing, two forms that are in step stay
 // so.
 pub fn advance_both(edit one: Form, edit other: Form) {

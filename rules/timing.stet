@@ -1,0 +1,121 @@
+// Says that fills never shift the barline, by comparing the band with a timekeeper that has no
+// fill button and makes no sound.
+
+part of backingband
+
+// The hand is here because a chord can start the clock.
+spec data Timekeeper { clock: BeatClock, form: Form, taps: Taps, hand: Hand, split: Key }
+
+spec fn Band.timekeeper(self) -> Timekeeper {
+  Timekeeper { clock: @clock, form: @form.without_fills(), taps: @taps, hand: @hand, split: @split }
+}
+
+spec fn without_fills(inputs: [TimedInput]) -> [TimedInput] {
+  inputs.filter(timed => timed.input is not :fill)
+}
+
+spec fn Timekeeper.after(self, inputs: [TimedInput]) -> Timekeeper {
+  last = inputs.last() else return self
+  @after(inputs[..inputs.size - 1]).run_until(last.at).given(last)
+}
+
+spec fn Timekeeper.given(self, timed: TimedInput) -> Timekeeper {
+  opaque
+  var next = Timekeeper { ..self, hand: moved(@hand, @split, timed) }
+  match timed.input {
+    :start(section) => if not @form.is_running() { next = next.started(timed.at, section) }
+    :start_on_chord(section) => if not @form.is_running() { next.form.wait_for_chord(section) }
+    :ending => next.form.ask_for_ending()
+    :stop | :all_off => next.form.stop()
+    :tap => {
+      tapped = next.taps.tap(timed.at)
+      if tapped is some(tempo) { next.clock.set_tempo(tempo) }
+    }
+    :set_tempo(tempo) => next.clock.set_tempo(tempo)
+    :select_style(index) => if index < @form.styles.size {
+      next.form.select_style(index)
+      if @form.transport is not :playing(_) { next.clock.set_tempo(@form.styles[index].tempo()) }
+    }
+    :press(_, _) | :release(_) | :fill => {}
+  }
+
+  next
+}
+
+spec fn Timekeeper.started(self, at: Frame, section: Section) -> Timekeeper {
+  var next = self
+  next.form.start(section)
+  next.clock.restart(at)
+  next
+}
+
+spec fn Timekeeper.run_until(self, until: Frame) -> Timekeeper {
+  decreases (@hand.readings_left(), max(0, until - @clock.next_tick))
+
+  is_ticking = @form.is_running() and @clock.next_tick < until
+  if @hand.settles_at() is some(at) and at < until and not (is_ticking and @clock.next_tick < at) {
+    @listened(at).run_until(until)
+  } else if is_ticking {
+    @ticked().run_until(until)
+  } else {
+    self
+  }
+}
+
+spec fn Timekeeper.listened(self, at: Frame) -> Timekeeper {
+  next = Timekeeper { ..self, hand: @hand.settled(at) }
+  if @hand.chord() is not none and @form.transport is :waiting_for_chord(section) {
+    next.started(at, section)
+  } else {
+    next
+  }
+}
+
+// The clock and the place in the song only ever move on together.
+spec fn Timekeeper.ticked(self) -> Timekeeper {
+  require @clock.next_tick <= notes.max_frame
+
+  var next = self
+  next.clock.advance()
+  next.form.advance()
+  Timekeeper { ..next, form: next.form.without_fills() }
+}
+
+// Stopping on the way, as the band does to take in a fill, makes no difference.
+proof fn pausing_changes_nothing(keeper: Timekeeper, pause: Frame, until: Frame) {
+  require pause <= until
+  decreases (keeper.hand.readings_left(), max(0, pause - keeper.clock.next_tick))
+
+  claim identical(keeper.run_until(pause).run_until(until), keeper.run_until(until))
+
+  is_ticking = keeper.form.is_running() and keeper.clock.next_tick < pause
+  if keeper.hand.settles_at() is some(at)
+      and at < pause
+      and not (is_ticking and keeper.clock.next_tick < at) {
+    pausing_changes_nothing(keeper.listened(at), pause, until)
+  } else if is_ticking {
+    pausing_changes_nothing(keeper.ticked(), pause, until)
+  }
+}
+
+// This is only here for its claim. Two bands that are in time stay so, call after call, if their
+// inputs differ only in their fills.
+fn play_both(
+  edit one: Band,
+  inputs: [TimedInput],
+  edit other: Band,
+  other_inputs: [TimedInput],
+  until: Frame,
+) {
+  claim if succeeds
+      and identical((old one).timekeeper(), (old other).timekeeper())
+      and without_fills(inputs) == without_fills(other_inputs) {
+    identical(one.timekeeper(), other.timekeeper())
+      and one.transport() == other.transport()
+      and one.tempo() == other.tempo()
+      and one.style() == other.style()
+  }
+
+  one.play(inputs, until)
+  other.play(other_inputs, until)
+}
