@@ -195,6 +195,10 @@ pub fn Band.play(edit self, inputs: [TimedInput], until: Frame) fails PlayError 
     identical(@timekeeper(), keeper.after(without_fills(inputs)).run_until(until))
   }
 
+  // Fills and keys leave the barlines exactly a bar apart, and no tick that's due is left unplayed.
+  claim if (old self).is_steady(inputs) { @keeps_barlines(old self) }
+  claim if succeeds and @form.is_running() { @clock.next_tick >= until }
+
   // What's left sounding, apart from the melody, belongs to a band that's playing the current
   // chord.
   claim every voice in 0..notes.max_voices {
@@ -254,6 +258,7 @@ pub fn Band.play(edit self, inputs: [TimedInput], until: Frame) fails PlayError 
       @timekeeper().run_until(inputs.get(index)?.at else until),
       keeper.after(without_fills(inputs[..index])).run_until(inputs.get(index)?.at else until),
     )
+    invariant if (old self).is_steady(inputs) { @keeps_barlines(old self) }
     invariant lowest_key == 0 or (lowest_key == @split and @form.plays_on())
     invariant every event in @voices.melody_events() {
       any cause in inputs { causes(cause.at, cause.input, event, lowest_key) }
@@ -332,6 +337,7 @@ fn Band.handle(edit self, at: Frame, input: Input) {
   spec lowest_key = if old @form.transport is :stopped { 0 } else { old @split }
 
   claim @chord == old @chord
+  claim if (old self).is_steady([TimedInput { at, input }]) { @keeps_barlines(old self) }
   claim identical(
     @timekeeper(),
     if input is :fill {
@@ -425,7 +431,9 @@ fn silence(
 // Does everything that falls due before a frame. A chord that settles on a tick is read first.
 fn Band.run_until(edit self, until: Frame) {
   claim if (old self).is_idle() { identical(self, old self) }
+  claim if @form.is_running() { @clock.next_tick >= until }
   claim if (old @form).plays_on() { @form.plays_on() }
+  claim if (old @form).is_steady() { @keeps_barlines(old self) }
   claim if (old @hand).chord() is none { @chord == old @chord }
   claim @chord == ((old @hand).chord_read_before(until) else old @chord)
   claim identical(@hand, (old @hand).rested_until(until))
@@ -435,6 +443,8 @@ fn Band.run_until(edit self, until: Frame) {
   loop {
     decreases (@hand.readings_left(), max(0, until - @clock.next_tick))
     invariant identical(@hand.rested_until(until), (old @hand).rested_until(until))
+    invariant if (old @form).plays_on() { @form.plays_on() }
+    invariant if (old @form).is_steady() { @keeps_barlines(old self) }
     invariant identical(@timekeeper().run_until(until), (old self).timekeeper().run_until(until))
     invariant (@hand.chord_read_before(until) else @chord)
       == ((old @hand).chord_read_before(until) else old @chord)
@@ -459,6 +469,8 @@ fn Band.read_chord(edit self, at: Frame) {
   }
 
   claim identical(@hand, (old @hand).settled(at))
+  claim if (old @form).plays_on() { @form.plays_on() }
+  claim if (old @form).is_steady() { @keeps_barlines(old self) }
   claim identical(@timekeeper(), (old self).timekeeper().listened(at))
   claim if (old @hand).settles_at() is not none {
     @hand.readings_left() < (old @hand).readings_left()
@@ -493,6 +505,8 @@ fn Band.tick(edit self, at: Frame) {
   }
 
   claim @clock.next_tick > old @clock.next_tick
+  claim if (old @form).plays_on() { @form.plays_on() }
+  claim if (old @form).is_steady() { @keeps_barlines(old self) }
   claim identical(@timekeeper(), (old self).timekeeper().ticked())
   claim @hand.readings_left() == (old @hand).readings_left()
   claim @voices.keeps_melody(old @voices)

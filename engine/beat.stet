@@ -14,7 +14,7 @@ pub type BeatClock {
 pub fn BeatClock.new(rate: Rate, tempo: Tempo) -> BeatClock { BeatClock { rate, tempo } }
 
 // The next tick's time, in frames multiplied by the ticks in a minute.
-spec fn BeatClock.exact_time(self) -> Int { @next_tick * @tempo * ticks_per_beat + @fraction }
+pub spec fn BeatClock.exact_time(self) -> Int { @next_tick * @tempo * ticks_per_beat + @fraction }
 
 pub fn BeatClock.restart(edit self, at: Frame) {
   @next_tick = at

@@ -41,6 +41,7 @@ pub fn Chord.notes(self) -> NoteMask {
 }
 
 pub spec fn is_in_chord(key: Int, chord: Chord) -> Bool {
+  opaque
   above_root = (key - chord.root).floor_mod(12)
   above_root == 0
     or above_root == chord.quality.third

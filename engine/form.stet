@@ -60,6 +60,10 @@ pub spec fn Form.plays_on(self) -> Bool {
   }
 }
 
+pub spec fn Form.is_steady(self) -> Bool {
+  @transport is :playing(_) and @plays_on() and @style == @next_style
+}
+
 pub fn Form.start(edit self, section: Section) { @transport = :starting(section) }
 
 pub fn Form.wait_for_chord(edit self, section: Section) { @transport = :waiting_for_chord(section) }

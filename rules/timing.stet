@@ -1,9 +1,30 @@
-// Says that fills never shift the barline, by comparing the band with a timekeeper that has no
-// fill button and makes no sound.
+// Two ways to say that fills never shift the barline. The first is arithmetic, and shares nothing
+// with the code that moves the band on. The second covers every input, by comparing with a model.
 
 part of backingband
 
-// The hand is here because a chord can start the clock.
+// Whether the band is playing, with no change of tempo or style, and no ending, on its way.
+spec fn Band.is_steady(self, inputs: [TimedInput]) -> Bool {
+  @form.is_steady() and inputs.all(timed => timed.input is :fill | :press(_, _) | :release(_))
+}
+
+// When the current bar began, in the units of the clock's `exact_time`.
+spec fn Band.barline(self) -> Int {
+  :playing(position) = @form.transport else return 0
+  @clock.exact_time() - (position.tick + 1) * 60 * @clock.rate
+}
+
+spec fn Band.bar_length(self) -> Int { @form.header().beats_per_bar * 24 * 60 * @clock.rate }
+
+// Whether the current bar began exactly a whole number of bars after the one that `before` was in.
+spec fn Band.keeps_barlines(self, before: Band) -> Bool {
+  @form.is_steady()
+    and @clock.tempo == before.clock.tempo
+    and @bar_length() == before.bar_length()
+    and @barline().floor_mod(@bar_length()) == before.barline().floor_mod(before.bar_length())
+}
+
+// A band that has no fill button and makes no sound. It has a hand, since a chord can start it.
 spec data Timekeeper { clock: BeatClock, form: Form, taps: Taps, hand: Hand, split: Key }
 
 spec fn Band.timekeeper(self) -> Timekeeper {
