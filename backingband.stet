@@ -138,6 +138,7 @@ pub fn Band.new(take styles: List<Style>, options: Options = Options {}) -> Band
   require not styles.is_empty()
 
   claim result.history().is_empty() and result.voices.count == options.voices
+  claim result.split == options.split and result.clock.rate == options.rate
 
   Band {
     split: options.split,
@@ -161,9 +162,8 @@ pub fn Band.transport(self) -> Transport { @form.transport }
 pub fn Band.play(edit self, inputs: [TimedInput], until: Frame) fails PlayError {
   spec keeper = (old self).timekeeper()
   spec lowest_key = (old self).lowest_melody_key(inputs)
-  spec has_room = (old @voices).melody_voices()
-      + inputs.count(timed => is_melody_press(timed.input, lowest_key))
-    <= old @voices.count
+  spec spare_voices = old @voices.count - (old @voices).melody_voices()
+  spec has_room = melody_presses(inputs, lowest_key) <= spare_voices
 
   claim never panics
   claim terminates
@@ -213,31 +213,16 @@ pub fn Band.play(edit self, inputs: [TimedInput], until: Frame) fails PlayError 
     @voices.melody_events().is_empty()
   }
 
+  // Each melody event is on the frame of such an input, and each of the right hand's keys sounds.
   claim if succeeds {
-    every event in @voices.melody_events() {
-      any timed in inputs { causes(timed.at, timed.input, event, lowest_key) }
-    }
-  }
-
-  // Each of the right hand's keys sounds on its own frame.
-  claim if succeeds {
-    every timed in inputs {
-      if timed.input is :press(key, velocity) and key >= @split {
-        @has_started(timed.at, key, velocity)
-      }
-    }
+    @melody_comes_from(inputs, lowest_key) and @has_sounded_presses(inputs)
   }
 
   // Whatever the left hand and the band do, a melody note sounds on until its own key is touched,
   // unless the melody itself asks for more voices than there are.
-  claim if succeeds and has_room {
-    every voice, slot in old @voices.playing {
-      if is_held_through(slot, inputs) {
-        @voices.playing[voice] == slot and @voices.events_on(voice) == 0
-      }
-    }
-  }
+  claim if succeeds and has_room { @sustains(old self, inputs) }
 
+  claim if succeeds { @now == until }
   claim @voices.count == old @voices.count and @split == old @split
   claim every event in @notes() { event.voice < @voices.count }
 
@@ -260,27 +245,12 @@ pub fn Band.play(edit self, inputs: [TimedInput], until: Frame) fails PlayError 
     )
     invariant if (old self).is_steady(inputs) { @keeps_barlines(old self) }
     invariant lowest_key == 0 or (lowest_key == @split and @form.plays_on())
-    invariant every event in @voices.melody_events() {
-      any cause in inputs { causes(cause.at, cause.input, event, lowest_key) }
-    }
-
-    invariant every done in inputs[..index] {
-      if done.input is :press(key, velocity) and key >= @split {
-        @has_started(done.at, key, velocity)
-      }
-    }
-
+    invariant @melody_comes_from(inputs, lowest_key) and @has_sounded_presses(inputs[..index])
     invariant @voices.melody_voices()
-      <= (old @voices).melody_voices()
-        + inputs[..index].count(done => is_melody_press(done.input, lowest_key))
-    invariant if has_room {
-      every voice, slot in old @voices.playing {
-        if is_held_through(slot, inputs) {
-          @voices.playing[voice] == slot and @voices.events_on(voice) == 0
-        }
-      }
-    }
+      <= (old @voices).melody_voices() + melody_presses(inputs[..index], lowest_key)
+    invariant if has_room { @sustains(old self, inputs) }
 
+    // The band stops at a fill's frame to take it in, where the timekeeper runs straight past.
     proof pausing_changes_nothing(
       keeper.after(without_fills(inputs[..index])),
       timed.at,
@@ -338,14 +308,8 @@ fn Band.handle(edit self, at: Frame, input: Input) {
 
   claim @chord == old @chord
   claim if (old self).is_steady([TimedInput { at, input }]) { @keeps_barlines(old self) }
-  claim identical(
-    @timekeeper(),
-    if input is :fill {
-      (old self).timekeeper()
-    } else {
-      (old self).timekeeper().given(TimedInput { at, input })
-    },
-  )
+  claim identical(@timekeeper(), (old self).timekeeper().given(TimedInput { at, input }))
+  claim if input is :fill { identical(@timekeeper(), (old self).timekeeper()) }
   claim identical(@hand, moved(old @hand, @split, TimedInput { at, input }))
   claim if input is :fill { identical(self, Band { ..old self, form: @form }) }
   claim if input is :fill { @form.is_in_step_with(old @form) }

@@ -47,3 +47,30 @@ spec fn Band.has_started(self, at: Int, key: Int, velocity: Int) -> Bool {
       and event.note.velocity == velocity
   }
 }
+
+spec fn melody_presses(inputs: [TimedInput], lowest_key: Int) -> Int {
+  inputs.count(timed => is_melody_press(timed.input, lowest_key))
+}
+
+spec fn Band.melody_comes_from(self, inputs: [TimedInput], lowest_key: Int) -> Bool {
+  every event in @voices.melody_events() {
+    any timed in inputs { causes(timed.at, timed.input, event, lowest_key) }
+  }
+}
+
+spec fn Band.has_sounded_presses(self, inputs: [TimedInput]) -> Bool {
+  every timed in inputs {
+    if timed.input is :press(key, velocity) and key >= @split {
+      @has_started(timed.at, key, velocity)
+    }
+  }
+}
+
+// Whether each melody note that these inputs don't touch still has its voice, with no event on it.
+spec fn Band.sustains(self, before: Band, inputs: [TimedInput]) -> Bool {
+  every voice, slot in before.voices.playing {
+    if is_held_through(slot, inputs) {
+      @voices.playing[voice] == slot and @voices.events_on(voice) == 0
+    }
+  }
+}
