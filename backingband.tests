@@ -291,3 +291,14 @@ test "a held melody note sounds on while the left hand changes chord, even with 
   expect score(band.hear(inputs, 5000), :melody) == "" and band.chord?.root == 7
   expect score(band.hear(release_all(5000, [60]), 5001), :melody) == "5000-60"
 }
+
+test "a chord that's still being waited for is forgotten at all_off" {
+  expect chords_heard(press_all(0, [58]) + [at(9, :all_off)] + press_all(10, c_major)) == "50:C"
+}
+
+test "the transport shows the beat of the bar" {
+  (until, beat) = each((1, 0), (600, 0), (601, 1), (1200, 1), (1201, 0))
+  var band = new_band()
+  band.play([at(0, :start(:main))], until)
+  expect band.transport() is :playing(position) and position.beat() == beat
+}

@@ -55,3 +55,9 @@ test "an impossible value is refused, with its offset" {
   damaged[offset] = u8(byte)
   expect Style.decode(damaged) fails :bad_value(at) and at == offset
 }
+
+test "another kind of file, or another version, is refused" {
+  var damaged = copy sample
+  damaged[each(0..3)] += 1
+  expect Style.decode(damaged) fails :not_a_style
+}

@@ -50,3 +50,16 @@ test "mistimed notes are refused, and nothing is rendered" {
   expect samples == [0; 10]
   expect synth.render([event(9, :start)], edit samples) fails MistimedNote { index: 0 }
 }
+
+test "a note has the same pitch and fade at any rate, on any voice" {
+  (rate, voice) = (each(22_050, 44_100, 96_000), each(0, 31))
+  var synth = Synth.new(rate), samples = List.filled(rate, i16(0))
+  synth.render([event(0, :start, voice), event(rate / 2, :stop, voice)], edit samples)
+  var cycles = 0
+  for i in 10..10 + rate / 4 { cycles += Int(samples[i] < 0 and samples[i + 1] >= 0) }
+  expect cycles == 110
+
+  // Its level is about 2^12, and halves every 12 ms.
+  expect samples.find_last_where(sample => sample != 0) is some(last)
+    and 640 < last * 1000 / rate < 670
+}

@@ -57,3 +57,15 @@ test "of two notes that started together, the lower loses its voice" {
   voices.play(6, :melody, 67)
   expect voices.keys() == [64, 67]
 }
+
+test "a note takes the oldest voice of the lowest part that doesn't outrank it" {
+  lowest_first = [Part.harmony, Part.drums, Part.bass, Part.melody]
+  (older, newer, taker) = (each(0..4), each(0..4), each(0..4))
+  (older_key, newer_key) = each((1, 2), (2, 1))
+  var voices = Voices.new(2)
+  voices.play(1, lowest_first[older], older_key)
+  voices.play(2, lowest_first[newer], newer_key)
+  voices.play(3, lowest_first[taker], 3)
+  survivor = if older <= newer { newer_key } else { older_key }
+  expect voices.keys() == if taker < min(older, newer) { [1, 2] } else { [survivor, 3] }
+}
