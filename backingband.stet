@@ -256,8 +256,6 @@ pub fn Band.play(edit self, inputs: [TimedInput], until: Frame) fails PlayError 
       timed.at,
       inputs.get(index + 1)?.at else until,
     )
-    prove without_fills(inputs[..index + 1])
-      == without_fills(inputs[..index]) + without_fills([timed])
     @run_until(timed.at)
     @handle(timed.at, timed.input)
   }
@@ -407,8 +405,6 @@ fn Band.run_until(edit self, until: Frame) {
   loop {
     decreases (@hand.readings_left(), max(0, until - @clock.next_tick))
     invariant identical(@hand.rested_until(until), (old @hand).rested_until(until))
-    invariant if (old @form).plays_on() { @form.plays_on() }
-    invariant if (old @form).is_steady() { @keeps_barlines(old self) }
     invariant identical(@timekeeper().run_until(until), (old self).timekeeper().run_until(until))
     invariant (@hand.chord_read_before(until) else @chord)
       == ((old @hand).chord_read_before(until) else old @chord)

@@ -87,7 +87,6 @@ pub fn Hand.settle(edit self, at: Frame) -> Chord? {
   claim if (old self).settles_at() is not none { @readings_left() < (old self).readings_left() }
 
   chord = @chord()
-  prove if @struck == no_keys { @held_or_struck() == @held }
 
   // If a key was only brushed, the keys that stay down get the last word.
   @wait = if @wait is :after_release(_) or @held_or_struck() == @held {

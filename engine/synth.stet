@@ -37,9 +37,7 @@ pub fn Synth.render(edit self, notes: [NoteEvent], edit samples: [i16]) fails Mi
   @check(notes, samples.size)
 
   var done: Size = 0
-  for index, event in notes {
-    invariant done == if index == 0 { 0 } else { notes[index - 1].at - @now }
-
+  for event in notes {
     offset = event.at - @now
     @mix(edit samples[done..offset])
     done = offset

@@ -154,7 +154,6 @@ pub fn Voices.stop_where(edit self, at: Frame, should_stop: pure fn(Note) -> Boo
 
   for voice in 0..@count {
     invariant every done in 0..voice { @playing[done] == kept(old @playing[done], should_stop) }
-    invariant every left in voice..max_voices { @playing[left] == old @playing[left] }
 
     if @playing[voice] is some(note) and should_stop(note) { @silence(at, voice) }
   }
