@@ -4,8 +4,9 @@
 SPEC.md is a short brief, so these were decided without its owner.
 
 - **Is the melody one voice or several?** Several. The player may hold as many notes as there are voices, and the band gets what's left, which may be nothing.
+- **Is the left hand part of the melody while the band is stopped?** Yes. So if the melody has every voice, a left-hand key can then take one from the right hand.
 - **May the bass play passing notes?** No. Bass and harmony only play notes of the chord, so a pattern can't clash with any chord.
-- **Does a fill change the bass and harmony?** No. It replaces only the drums.
+- **Does a fill change the bass and harmony?** No. It replaces only the drums, though when voices are short its drums may take the harmony's, as any drum may.
 - **Does tapping move the beat to the tap?** No. Taps set the speed, and the count carries on from where it is.
 
 ## What must always hold
@@ -25,8 +26,9 @@ SPEC.md is a short brief, so these were decided without its owner.
 - When the chord changes, bass and harmony notes move to it at once, and those that it shares are held. One that's within a 24th of a beat of its end is just stopped.
 - While the band is stopped, and isn't waiting for a chord, the left hand's keys sound as melody too.
 - When voices run out, the melody outranks the bass, then the drums, then the harmony. A note takes the oldest voice of the lowest part that doesn't outrank it, and otherwise isn't played.
-- A key that's pressed again while it's sounding is stopped and started again. Releasing a key that isn't down does nothing.
+- A key that's pressed again while it's sounding is stopped and started again. But a left-hand key that's still sounding from when the band was stopped just sounds on until it's released. Releasing a key that isn't down does nothing.
 - A start is ignored while the band is playing, even in its ending.
+- Asking for the ending cuts an intro short at its next barline, and cancels a wait for a chord.
 - A fill only plays in the main pattern. One that's asked for in a bar's last beat takes the whole next bar. The bar after a fill, and the main pattern's first bar after the intro, open with a crash.
 - An intro or an ending that has begun is finished in its own style. A new style starts from its first bar.
 - Choosing a style sets the tempo to the style's, unless the band is playing.

@@ -82,17 +82,33 @@ The settings and sections come in that order. A row has a symbol for each step, 
 | `harmony` | `1` to `6` are the chord's notes, counted up from the E below middle C, and `x` is the first four together |
 
 ## What's proved
-- A voice only starts a note when it's silent, and only stops the note that it's playing, whatever the inputs. After `:all_off` nothing is sounding, so every note has been stopped exactly once. That the band's notes also end by themselves, and on time, is only tested.
-- No event uses a voice beyond the number that you asked for.
-- The band's own playing, and every input but the keys and `:all_off`, neither starts nor stops a melody note. A melody note that asks for a voice always gets one.
-- Reading keys that aren't recognized as a chord changes neither the chord nor any note. Which keys are a chord is tested, on every set of the twelve notes, and the waits for fingers are tested by example.
-- Asking for a fill leaves the clock and the place in the song alone, and each tick moves that place on just as it would have without the fill. A bar only gives way to the next after its last tick, and the clock adds a tick's exact length each time. That a whole performance keeps the same time with and without its fills is only tested.
-- Any tone of a bass or harmony pattern, fitted to any chord, is a note of that chord. That the sounding notes move when the chord changes is only tested.
-- `play` refuses exactly the calls that are mistimed or name a missing style, and then changes nothing.
-- No bytes can crash `Style.decode`. Which bytes it accepts is only tested, and there's no checksum, so a flipped bit can give a different style.
-- `Synth.render` never allocates.
+These hold for any styles, rate, split and number of voices. The main claims are on `Band` and its methods in backingband.stet, and rules/ defines their terms.
 
-The audio, tap tempo, the style notation and the order of the sections are only tested, and tests/rules.tests tries the rules above on random performances. Outside the decoder, a few indexes and sums are checked at run time.
+**Starts and stops.** A voice only starts a note when it's silent, and only stops the note that it's playing, whatever the inputs. After `:all_off` nothing is sounding, so every note has been stopped exactly once. No event uses a voice beyond the number that you asked for. That the events are in order and inside their block, and which of the band's notes gives up its voice, are only tested.
+
+**The melody.** Each key at or above the split starts its note on the frame that it's pressed, and a release stops it. A melody note only starts or stops on the frame of a key or of `:all_off`. One that's sounding when `play` is called keeps its voice through that call, unless its own key is touched, `:all_off` is sent, or the melody's held and newly pressed notes outnumber the voices. The left hand's keys don't count toward that, and start no melody note, while the band is playing and hasn't been asked to stop or end. For a band that's waiting for a chord, or ending, that's proved of each input, and not of a whole call.
+
+**The chord.** After any call, it's the last one that was read from the keys below the split. If no reading was a chord, the previous chord stays, and such a reading changes no note. A chord is never read while a key outside it is down, and once the hand has settled on one that's recognized, it's the band's. These claims use the hand's own code to say when the keys are read, and which chord they make. So the waits for fingers are only tested, and so is naming the chord, on every set of the twelve notes.
+
+**Fills.** Two bands whose inputs differ only in their fills have the same clock, tempo, style and place in the song, after every call. While the inputs are only fills and keys, and no ending or new style is on its way, the barlines stay exactly a bar apart. No bar gives way to the next before its last tick, and `play` leaves no tick unplayed. What a fill plays, and that it leaves the bass and harmony alone, are only tested.
+
+**The bass and harmony.** Each of their notes that's sounding is a note of the current chord, after every input, tick and change of chord. A silent band would meet that too: that the style's notes are played at all, and on the right keys, is only tested.
+
+**Lengths.** None of the band's notes sounds unless it's playing. Each has a count of ticks, which starts at the length of its stroke or drum and falls by one on every tick. Nothing tops it up, and the note has stopped by the time it reaches 0. A tick that begins no step, and doesn't end the song, stops no note early. That the other ticks stop only the notes they should, that the right step is due, and the frame on each event, are only tested.
+
+**Crashes and refusals.**
+- No bytes can crash `Style.decode`, and no style that loads, or any input, can make `play` panic or loop forever. That leaves out running out of memory, since a call keeps all of its notes. Which bytes are accepted is only tested, and there's no checksum, so a flipped bit can give a different style.
+- `play` refuses exactly the calls that are mistimed or name a missing style, and `Synth.render` exactly those that are mistimed. A refused call changes nothing.
+- `Synth.render` never allocates.
+- Every index and sum in the package's own code is in range, and every loop ends.
+
+## What's checked at run time
+`Band.new` panics if it's given no styles. A Synth panics after 2^55 frames, which is over a thousand years. The built-in styles panic if their own text or bytes are refused, which a test rules out.
+
+## What's only tested
+Besides what's named above, these are only tested: the audio, the tapped tempo, the style notation, the order of the sections, and that the size of the blocks makes no difference.
+
+tests/rules.tests tries the rules on notes, voices, the melody, fumbled chords and fills on random performances. tests/model.tests compares the frame, key and velocity of every start and stop with a plain model of the band, for the built-in styles and with voices to spare. Both run at rates from 1,000 to 1,000,000, and with any split.
 
 ## Speed
 `stet build bench/main.stet -o tmp/bench` builds a benchmark that plays an hour at 48 kHz, in blocks of 128 frames. On one core with AVX-512, the notes took 0.05 s. With audio it took 2.4 s, or 7 s with all 32 voices sounding. `play` reuses one list for its notes, and only allocates when that has to grow.
