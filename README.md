@@ -88,19 +88,19 @@ These hold for any styles, rate, split and number of voices. The main claims are
 
 **The melody.** Each key at or above the split starts its note on the frame that it's pressed, and a release stops it. A melody note only starts or stops on the frame of a key or of `:all_off`. One that's sounding when `play` is called keeps its voice through that call, unless its own key is touched, `:all_off` is sent, or the melody's held and newly pressed notes outnumber the voices. The left hand's keys don't count toward that, and start no melody note, while the band is playing and hasn't been asked to stop or end. For a band that's waiting for a chord, or ending, that's proved of each input, and not of a whole call.
 
-**The chord.** After any call, it's the last one that was read from the keys below the split. If no reading was a chord, the previous chord stays, and such a reading changes no note. A chord is never read while a key outside it is down, and once the hand has settled on one that's recognized, it's the band's. These claims use the hand's own code to say when the keys are read, and which chord they make. So the waits for fingers are only tested, and so is naming the chord, on every set of the twelve notes.
+**The chord.** After any call, it's the last one that was read from the keys below the split. If no reading was a chord, the previous chord stays, and such a reading changes no note. A chord is never read while a left-hand key outside it is down, and once the hand has settled on one that's recognized, it's the band's. These claims use the hand's own code to say when the keys are read, and which chord they make. So the waits for fingers are only tested, and so is naming the chord, on every set of the twelve notes.
 
-**Fills.** Two bands whose inputs differ only in their fills have the same clock, tempo, style and place in the song, after every call. While the inputs are only fills and keys, and no ending or new style is on its way, the barlines stay exactly a bar apart. No bar gives way to the next before its last tick, and `play` leaves no tick unplayed. What a fill plays, and that it leaves the bass and harmony alone, are only tested.
+**Fills.** Two bands that start alike, and whose inputs differ only in their fills, have the same clock, tempo, style and place in the song, after every call. While the inputs are only fills and keys, and no ending or new style is on its way, the barlines stay exactly a bar apart. No bar gives way to the next before its last tick, and `play` leaves no tick unplayed. What a fill plays, and that it leaves the bass and harmony alone, are only tested.
 
 **The bass and harmony.** Each of their notes that's sounding is a note of the current chord, after every input, tick and change of chord. A silent band would meet that too: that the style's notes are played at all, and on the right keys, is only tested.
 
-**Lengths.** None of the band's notes sounds unless it's playing. Each has a count of ticks, which starts at the length of its stroke or drum and falls by one on every tick. Nothing tops it up, and the note has stopped by the time it reaches 0. A tick that begins no step, and doesn't end the song, stops no note early. That the other ticks stop only the notes they should, that the right step is due, and the frame on each event, are only tested.
+**Lengths.** None of the band's notes sounds unless it's playing. Each shares its stroke's or drum's count of ticks, which starts at the full length and falls by one on every tick. Nothing tops it up, and the note has stopped by the time it reaches 0. A tick that begins no step, and doesn't end the song, stops no note early. That the other ticks stop only the notes they should, that the right step is due, and the frame on each event, are only tested.
 
 **Crashes and refusals.**
 - No bytes can crash `Style.decode`, and no style that loads, or any input, can make `play` panic or loop forever. That leaves out running out of memory, since a call keeps all of its notes. Which bytes are accepted is only tested, and there's no checksum, so a flipped bit can give a different style.
 - `play` refuses exactly the calls that are mistimed or name a missing style, and `Synth.render` exactly those that are mistimed. A refused call changes nothing.
 - `Synth.render` never allocates.
-- Every index and sum in the package's own code is in range, and every loop ends.
+- Apart from the demo and the benchmark, every index and sum in the package's own code is in range, and every loop ends.
 
 ## What's checked at run time
 `Band.new` panics if it's given no styles. A Synth panics after 2^55 frames, which is over a thousand years. The built-in styles panic if their own text or bytes are refused, which a test rules out.
