@@ -205,6 +205,19 @@ fn Voices.voice_to_take(self, at: Frame, taker: Part) -> Voice? {
 
   var best: Voice? = none, best_cost = (0, 0, 0)
   for voice in 0..@count {
+    // The melody may take any voice, so its best has the lowest rank so far.
+    invariant if best is some(chosen) {
+      @playing[chosen] is some(found)
+        and found.part.rank == best_cost.0
+        and best_cost.0 <= taker.rank
+    }
+
+    invariant every done in 0..voice {
+      if @playing[done] is some(seen) and taker is :melody {
+        best is not none and best_cost.0 <= seen.part.rank
+      }
+    }
+
     note = @playing[voice] else continue
     since = @changed_at[voice]
     if note.part.rank > taker.rank { continue }
