@@ -100,7 +100,7 @@ These hold for any styles, rate, split and number of voices. The main claims are
 - No bytes can crash `Style.decode`, and no style that loads, or any input, can make `play` panic or loop forever. That leaves out running out of memory, since a call keeps all of its notes. Which bytes are accepted is only tested, and there's no checksum, so a flipped bit can give a different style.
 - `play` refuses exactly the calls that are mistimed or name a missing style, and `Synth.render` exactly those that are mistimed. A refused call changes nothing.
 - `Synth.render` never allocates.
-- Apart from the demo and the benchmark, every index and sum in the package's own code is in range, and every loop ends.
+- `compile_style`, `Style.decode` and `Synth.render` always finish, and their own indexes and sums are in range.
 
 ## What's checked at run time
 `Band.new` panics if it's given no styles. A Synth panics after 2^55 frames, which is over a thousand years. The built-in styles panic if their own text or bytes are refused, which a test rules out.

@@ -3,8 +3,8 @@
 
 pub module
 
-must only panic explicitly
-must terminate
+// `play` claims that it never panics, in place of a `must` line here. With such a line, or a guard
+// under another module's that needs a long claim, `stet add` may spend minutes on Band's proofs.
 
 import ./engine/beat { BeatClock, Taps }
 import ./engine/chords { is_in_chord }
@@ -286,6 +286,10 @@ spec fn Band.accepts(self, inputs: [TimedInput], until: Int) -> Bool {
 
 fn Band.check(self, inputs: [TimedInput], until: Frame) fails PlayError {
   claim succeeds == @accepts(inputs, until)
+  claim fails
+    or inputs.all(
+      timed => not (timed.input is :select_style(chosen) and chosen >= @form.styles.size)
+    )
 
   if until < @now { fail :until_is_past }
 
@@ -300,7 +304,7 @@ fn Band.check(self, inputs: [TimedInput], until: Frame) fails PlayError {
 }
 
 fn Band.handle(edit self, at: Frame, input: Input) {
-  proved require if input is :select_style(index) { index < @form.styles.size }
+  require not (input is :select_style(chosen) and chosen >= @form.styles.size)
 
   spec lowest_key = if old @form.transport is :stopped { 0 } else { old @split }
 
@@ -449,7 +453,8 @@ fn Band.read_chord(edit self, at: Frame) {
 }
 
 fn Band.tick(edit self, at: Frame) {
-  proved require @form.is_running() and at == @clock.next_tick
+  require at == @clock.next_tick
+  proved require @form.is_running()
 
   // Each note is a tick nearer its end, and those of a new step get the lengths in the style.
   claim @has_counted(old self, 1)

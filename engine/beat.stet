@@ -1,5 +1,7 @@
 // The one clock that every part follows, and the tempo that the player taps.
 
+must not panic
+
 import ./notes { Frame, Rate, Tempo, max_frame, max_tempo, min_tempo, ticks_per_beat }
 
 // A tick is seldom a whole number of frames, so the clock carries the fraction, and never drifts.
@@ -41,15 +43,15 @@ pub fn BeatClock.set_tempo(edit self, tempo: Tempo) {
 // The tempo is the average over this many taps, which is a bar of four beats and the next downbeat.
 const taps_averaged = 5
 
+// However many of the latest taps are averaged, their tempo is in range.
 pub type Taps {
   rate: Rate,
   // The latest comes first.
   times: [Frame; taps_averaged] = [0; taps_averaged],
   count: Size = 0,
-} where count <= taps_averaged
-  // Each gap between two taps is one beat at a tempo that's in range, so their average is too.
-  claim every i in 1..@count {
-    (@times[i - 1] - @times[i]) * min_tempo <= @rate * 60 <= (@times[i - 1] - @times[i]) * max_tempo
+}
+  where count <= taps_averaged and every i in 1..count {
+    (times[0] - times[i]) * min_tempo <= rate * 60 * i <= (times[0] - times[i]) * max_tempo
   }
 
 pub fn Taps.new(rate: Rate) -> Taps { Taps { rate } }

@@ -15,13 +15,14 @@ pub data Position { section: Section, bar: Size, tick: Size }
 
 pub fn Position.beat(self) -> Size { @tick / ticks_per_beat }
 
-spec fn Position.is_inside(self, header: Header) -> Bool {
+fn Position.is_inside(self, header: Header) -> Bool {
   @bar < bars_in(header, @section) and @tick < ticks_per_beat * header.beats_per_bar
 }
 
 // While the band is playing, the position is that of its latest tick.
 pub type Transport = stopped | waiting_for_chord(Section) | starting(Section) | playing(Position)
 
+// The place is always inside the style that's in use, even just after a change of style.
 pub type Form {
   pub readonly styles: List<Style>,
   pub readonly style: Size = 0,
@@ -32,9 +33,14 @@ pub type Form {
   is_filling: Bool = false,
   // Whether this bar follows the intro or a fill, and so opens with a cymbal.
   has_crash: Bool = false,
-} where style < styles.size and next_style < styles.size
-  // The place is always inside the style that's in use, even just after a change of style.
-  claim if @transport is :playing(position) { position.is_inside(@styles[@style].header) }
+}
+  where style < styles.size
+    and next_style < styles.size
+    and (if transport is :playing(position) {
+      position.is_inside(styles[style].header)
+    } else {
+      true
+    })
 
 pub fn Form.new(take styles: List<Style>) -> Form {
   require not styles.is_empty()

@@ -1,6 +1,8 @@
 // Compiles a style from text, so that nobody has to write its bytes by hand. README.md describes
 // the notation.
 
+must only panic explicitly
+
 import ./notes { Tempo }
 import ./style { Count, Drum, Header, Step, Stroke, Tones }
 
@@ -28,6 +30,8 @@ type Reader { lines: Deque<Line>, end: Line }
 
 // Returns the bytes of a style, which `Style.decode` reads.
 pub fn compile(text: Str) -> List<u8> fails NotationError {
+  claim terminates
+
   var reader = Reader.new(text)
   tempo_line = reader.read("tempo")
   tempo = Tempo.of(number_in(tempo_line)) else fail tempo_line.error("a tempo is from 30 to 300")

@@ -65,6 +65,7 @@ pub fn Header.steps_per_bar(self) -> Size { @beats_per_bar * @steps_per_beat }
 
 pub fn divides_a_beat(steps: Count) -> Bool { ticks_per_beat % steps == 0 }
 
+// Each section has just the steps that the header gives it, and every step begins on a tick.
 pub type Style {
   internal readonly header: Header,
   internal readonly intro: List<Step>,
@@ -72,12 +73,11 @@ pub type Style {
   internal readonly ending: List<Step>,
   internal readonly fill: List<Step>,
 }
-  // Every step begins on a tick, and each section has just the steps that the header gives it.
-  claim ticks_per_beat % @header.steps_per_beat == 0
-  claim @intro.size == @header.intro_bars * @header.steps_per_bar()
-  claim @main.size == @header.main_bars * @header.steps_per_bar()
-  claim @ending.size == @header.ending_bars * @header.steps_per_bar()
-  claim @fill.size == @header.steps_per_bar()
+  where intro.size == header.intro_bars * header.steps_per_bar()
+    and main.size == header.main_bars * header.steps_per_bar()
+    and ending.size == header.ending_bars * header.steps_per_bar()
+    and fill.size == header.steps_per_bar()
+    and divides_a_beat(header.steps_per_beat)
 
 pub fn Style.tempo(self) -> Tempo { @header.tempo }
 
@@ -98,6 +98,8 @@ StyleError is Shown {
 }
 
 pub fn Style.decode(bytes: [u8]) -> Style fails StyleError {
+  claim terminates
+
   if not bytes.starts_with(magic) { fail :not_a_style }
 
   var input = cursor.new(bytes)
@@ -118,6 +120,8 @@ fn read_style(edit input: Cursor) -> Style {
 }
 
 fn read_header(edit input: Cursor) -> Header {
+  claim if succeeds { divides_a_beat(result.steps_per_beat) }
+
   _ = input.bytes(magic.size)
   tempo_at = input.position()
   tempo = Tempo.of(input.be16()) else fail StyleError.bad_value(tempo_at)
@@ -133,6 +137,8 @@ fn read_header(edit input: Cursor) -> Header {
 
 // The list grows as steps are read, so a header can't ask for more memory than its input backs up.
 fn read_steps(edit input: Cursor, count: Size, allowed_flags: u8) -> List<Step> {
+  claim if succeeds { result.size == count }
+
   var steps = List<Step>()
   for _ in 0..count { steps.push(read_step(edit input, allowed_flags)) }
   steps

@@ -1,5 +1,7 @@
 // Turns timed notes into 16-bit mono audio.
 
+must only panic explicitly
+
 import ./notes { Frame, NoteEvent, Rate, max_voices }
 import ./oscillator { Oscillator }
 
@@ -31,13 +33,18 @@ pub fn Synth.new(rate: Rate = 44_100) -> Synth { Synth { rate } }
 // frames. A call that fails changes nothing.
 pub fn Synth.render(edit self, notes: [NoteEvent], edit samples: [i16]) fails MistimedNote {
   claim never allocates
+  claim never panics except [run_out_of_frames]
+  claim terminates
   claim succeeds == (old self).accepts(notes, samples.size)
   claim if fails { identical(self, old self) and samples == old samples }
 
   @check(notes, samples.size)
 
   var done: Size = 0
-  for event in notes {
+  for index, event in notes {
+    // This lets a quick check, such as `stet add` makes, prove the slice below.
+    invariant done == if index == 0 { 0 } else { notes[index - 1].at - @now }
+
     offset = event.at - @now
     @mix(edit samples[done..offset])
     done = offset
@@ -48,8 +55,10 @@ pub fn Synth.render(edit self, notes: [NoteEvent], edit samples: [i16]) fails Mi
   }
 
   @mix(edit samples[done..])
-  @now = Frame.of(@now + samples.size) else panic("the synth has run for over a thousand years")
+  @now = Frame.of(@now + samples.size) else run_out_of_frames()
 }
+
+fn run_out_of_frames() -> never { panic("the synth has run for over a thousand years") }
 
 spec fn Synth.accepts(self, notes: [NoteEvent], frames: Int) -> Bool {
   every i, event in notes {
@@ -59,6 +68,10 @@ spec fn Synth.accepts(self, notes: [NoteEvent], frames: Int) -> Bool {
 
 fn Synth.check(self, notes: [NoteEvent], frames: Size) fails MistimedNote {
   claim succeeds == @accepts(notes, frames)
+
+  // These repeat it in a form that's short enough for `render`'s guards to use.
+  claim fails or every i in 0..notes.size { @now <= notes[i].at < @now + frames }
+  claim fails or every i in 1..notes.size { notes[i - 1].at <= notes[i].at }
 
   var earliest = @now
   for index, event in notes {
