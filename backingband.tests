@@ -91,6 +91,23 @@ test "a handful that isn't a chord leaves the previous one" {
   expect chords_heard(inputs) == "40:C"
 }
 
+test "a quick slap that isn't a chord leaves the previous one, though a part of it is a chord" {
+  before = press_all(0, c_major) + release_all(300, c_major)
+
+  // D, Eb and G make Ebmaj7, and are the last to lift.
+  slap = press_all(500, [50, 51, 59])
+    + press_all(520, [55])
+    + release_all(555, [59])
+    + release_all(580, [50, 51, 55])
+  expect chords_heard(before + slap) == "40:C"
+}
+
+test "clipping a key as the hand lifts keeps the chord" {
+  clip = press_all(300, [47]) + release_all(320, [47])
+  lift = release_all(330, [48]) + release_all(350, [52, 55, 58])
+  expect chords_heard(press_all(0, [48, 52, 55, 58]) + clip + lift) == "40:C7"
+}
+
 test "a hand that lifts unevenly keeps its chord, but a finger that stays up changes it" {
   held = press_all(0, [48, 52, 55, 58]) + release_all(300, [48])
   expect chords_heard(held + release_all(400, [52, 55, 58])) == "40:C7"
