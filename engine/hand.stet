@@ -31,9 +31,15 @@ spec fn has_key(keys: Keys, key: Key) -> Bool { (keys[key / 12] >> (key % 12)) &
 
 pub spec fn Hand.is_down(self, key: Key) -> Bool { has_key(@held, key) }
 
+spec fn Hand.was_struck(self, key: Key) -> Bool { has_key(@struck, key) }
+
 pub fn Hand.press(edit self, at: Frame, key: Key) {
   claim every other: Key {
     @is_down(other) == (other == key or (old self).is_down(other))
+  }
+
+  claim every other: Key {
+    @was_struck(other) == (other == key or (old self).was_struck(other))
   }
 
   claim @settles_at() == at + @rate / 25
@@ -48,6 +54,7 @@ pub fn Hand.release(edit self, at: Frame, key: Key) {
     @is_down(other) == (other != key and (old self).is_down(other))
   }
 
+  claim @struck == old @struck
   claim if not (old self).is_down(key) { identical(self, old self) }
 
   if @held[key / 12] & bit_of(key) == 0 { return }
@@ -127,10 +134,10 @@ pub spec fn Hand.chord_read_before(self, until: Frame) -> Chord? {
 
 // A quick stab counts as a chord even though its keys are already up.
 pub fn Hand.chord(self) -> Chord? {
-  // No chord is read while a key that's outside it is down.
+  // A handful is judged whole. A chord has every key that's down, or went down during this wait.
   claim if result is some(chord) {
     every key: Key {
-      if @is_down(key) { chord.notes() & bit_of(key) != 0 }
+      if @is_down(key) or @was_struck(key) { chord.notes() & bit_of(key) != 0 }
     }
   }
 

@@ -97,6 +97,37 @@ test "a handful that isn't a chord changes no note, whatever was played before" 
   }
 }
 
+fn chord_when_held(keys: [Int], options: Options) -> Chord? {
+  var band = Band.new([styles.waltz()], options)
+  band.play(keys.map(key => TimedInput { at: 0, input: :press(key, 80) }), options.rate)
+  band.chord
+}
+
+// Each finger lands within 40 ms of the last, and stays down for less than 120 ms.
+fn slap(edit rng: random.Rng, keys: [Int], rate: Int, start: Int) -> List<TimedInput> {
+  var inputs = List<TimedInput>(), down = start
+  for key in keys {
+    inputs.push(TimedInput { at: down, input: :press(key, 80) })
+    inputs.push(TimedInput { at: down + rng.below(rate * 120 / 1000), input: :release(key) })
+    down += rng.below(rate * 40 / 1000)
+  }
+
+  inputs.sorted_by(timed => timed.at)
+}
+
+test "a quick handful is taken whole or not at all, however its fingers land and lift" (seed: u64) {
+  options = each_keyboard(seed)
+  var rng = random.new(seed), band = new_band(options)
+  var left_hand = List.filled_by(options.split, key => key)
+  for _ in 0..50 {
+    rng.shuffle(edit left_hand)
+    keys = left_hand.first_items(rng.between(1, 6))
+    expected = chord_when_held(keys, options) else band.chord
+    band.play(slap(edit rng, keys, options.rate, band.now), band.now + options.rate)
+    expect band.chord == expected
+  }
+}
+
 test "fills move no barline, and no note of the bass or harmony" (seed: u64) {
   options = each_keyboard(seed)
   inputs = performance(seed, options)
