@@ -19,7 +19,7 @@ SPEC.md is a short brief, so these were decided without its owner.
 7. A style that's cut short or malformed is refused, and never crashes the keyboard.
 
 ## Other rules
-- A chord is read 40 ms after the last key goes down, and counts keys that have already come up again. If they spoil it, the keys that are still down are tried alone.
+- A chord is read 40 ms after the last key goes down, and counts keys that have already come up again. If any have, the keys that are still down are read again once they've stayed as they are for 120 ms.
 - Lifting fingers only changes the chord if the keys that are left make one, and stay as they are for 120 ms.
 - A chord needs three different notes. If it has two names, as C6 and Am7 do, the lowest key is the root where it can be, and otherwise the name that README.md lists first wins.
 - The chord stays when the hand lifts, and when the band stops. Until the first one, only the drums play.

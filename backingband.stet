@@ -400,7 +400,7 @@ fn Band.run_until(edit self, until: Frame) {
   claim if @form.is_running() { @clock.next_tick >= until }
   claim if (old @form).plays_on() { @form.plays_on() }
   claim if (old @form).is_steady() { @keeps_barlines(old self) }
-  claim if (old @hand).chord() is none { @chord == old @chord }
+  claim if (old @hand).has_no_chord() { @chord == old @chord }
   claim @chord == ((old @hand).chord_read_before(until) else old @chord)
   claim identical(@hand, (old @hand).rested_until(until))
   claim identical(@timekeeper(), (old self).timekeeper().run_until(until))
@@ -429,7 +429,7 @@ fn Band.read_chord(edit self, at: Frame) {
   claim if (old @hand).chord() is some(held) {
     @chord == held
   } else {
-    identical(self, Band { ..old self, hand: @hand }) and @hand.chord() is none
+    identical(self, Band { ..old self, hand: @hand })
   }
 
   claim identical(@hand, (old @hand).settled(at))

@@ -127,7 +127,7 @@ test "a quick stab counts, though its first finger is up before the wait is over
 }
 
 test "a key that's only brushed doesn't stay in the chord" {
-  expect chords_heard(press_all(0, [48, 49, 52, 55]) + release_all(20, [49])) == "40:C"
+  expect chords_heard(press_all(0, [48, 49, 52, 55]) + release_all(20, [49])) == "160:C"
   expect chords_heard(press_all(0, [48, 52, 55, 57]) + release_all(20, [57])) == "40:C6 160:C"
 }
 

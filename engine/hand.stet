@@ -66,7 +66,7 @@ pub fn Hand.release(edit self, at: Frame, key: Key) {
 }
 
 pub fn Hand.forget(edit self) {
-  claim @chord() is none
+  claim @has_no_chord()
 
   @held = no_keys
   @struck = no_keys
@@ -89,7 +89,7 @@ pub fn Hand.readings_left(self) -> Size {
 // Ends the wait, and returns the chord that the keys make, if any.
 pub fn Hand.settle(edit self, at: Frame) -> Chord? {
   claim result == (old self).chord()
-  claim if result is none { @chord() is none }
+  claim if (old self).has_no_chord() { @has_no_chord() }
   claim if @settles_at() is none { @chord() == result }
   claim if (old self).settles_at() is not none { @readings_left() < (old self).readings_left() }
 
@@ -123,7 +123,7 @@ pub spec fn Hand.rested_until(self, until: Frame) -> Hand {
 // The last chord that those readings find.
 pub spec fn Hand.chord_read_before(self, until: Frame) -> Chord? {
   decreases @readings_left()
-  claim if @chord() is none { result is none }
+  claim if @has_no_chord() { result is none }
 
   if @settles_at() is some(at) and at < until {
     @settled(at).chord_read_before(until) else @chord()
@@ -131,6 +131,9 @@ pub spec fn Hand.chord_read_before(self, until: Frame) -> Chord? {
     none
   }
 }
+
+// Whether neither the whole handful nor the keys that are still down make a chord.
+pub spec fn Hand.has_no_chord(self) -> Bool { @chord() is none and chord_of(@held) is none }
 
 // A quick stab counts as a chord even though its keys are already up.
 pub fn Hand.chord(self) -> Chord? {
@@ -141,7 +144,7 @@ pub fn Hand.chord(self) -> Chord? {
     }
   }
 
-  chord_of(@held_or_struck()) else chord_of(@held)
+  chord_of(@held_or_struck())
 }
 
 fn Hand.held_or_struck(self) -> Keys {

@@ -231,7 +231,7 @@ fn Model.run_until(edit self, until: Int) {
 }
 
 fn Model.read_hand(edit self, at: Int) {
-  found = chord_of(@held + @struck) else chord_of(@held)
+  found = chord_of(@held + @struck)
   was_brushed = @struck.any(key => not @held.has(key))
   @reading_at = if was_brushed { at + @options.rate * 120 / 1000 } else { none }
   @struck.clear()
