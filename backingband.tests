@@ -218,6 +218,28 @@ test "notes bend to a new chord, and those that it shares are held" {
   expect score(events, :bass) == "340-36 340+33 700-33 700+28"
 }
 
+// Plays C major up to 800, with no drums, a long bass note, and a harmony on each beat.
+fn duo_in_c(voices: VoiceCount, melody: [TimedInput]) -> Band {
+  text = march.replace("kick    X.\nhat     .x\nbass    1v\nharmony x-", "bass 1-\nharmony xx")
+  var band = Band.new([Style.decode(compile_style(text))], Options { rate: 1000, voices })
+  band.play(press_all(0, c_major) + release_all(50, c_major) + [at(100, :start(:main))], 101)
+  band.play(melody, 800)
+  band
+}
+
+test "a shared note is held when the harmony is short of voices" {
+  var band = duo_in_c(3, [])
+  expect starts(band.notes(), :harmony) == "700+52 700+55"
+  expect score(band.hear(press_all(800, a_minor), 900), :harmony) == "840-55 840+57"
+}
+
+test "a bass that comes back on a new chord takes a voice that the harmony is done with" {
+  var band = duo_in_c(2, press_all(200, [72, 76]) + release_all(300, [72, 76]))
+  expect starts(band.notes(), :harmony) == "700+52 700+55"
+  events = band.hear(press_all(800, a_minor), 900)
+  expect score(events, :bass) == "840+33" and score(events, :harmony) == "840-55"
+}
+
 test "a note with a tick to go is stopped and not bent" {
   var band = band_in_c()
   expect score(band.hear(press_all(650, a_minor), 701), :bass) == "690-36 700+28"
