@@ -18,7 +18,7 @@ import ./engine/style { Drum, Step }
 import ./engine/synth
 import ./engine/voices { Voices }
 
-part rules/left_hand, rules/lengths, rules/melody, rules/timing
+part rules/bending, rules/left_hand, rules/lengths, rules/melody, rules/timing
 
 pub type Frame = notes.Frame
 pub type Rate = notes.Rate
@@ -431,6 +431,9 @@ fn Band.read_chord(edit self, at: Frame) {
   } else {
     identical(self, Band { ..old self, hand: @hand })
   }
+
+  // A new chord doesn't disturb the notes that it shares with the last.
+  claim if @chord is some(chord) { @holds_shared_notes(old self, chord) }
 
   claim identical(@hand, (old @hand).settled(at))
   claim if (old @form).plays_on() { @form.plays_on() }

@@ -98,7 +98,8 @@ fn Player.key(self, chord: Chord, tone: Tone) -> Key? {
   if @role is :bass { bass_key(chord, tone) } else { harmony_key(chord, tone) }
 }
 
-fn Player.has_key(self, chord: Chord, key: Key) -> Bool {
+// Whether the stroke has this key when it's played in this chord.
+pub fn Player.has_key(self, chord: Chord, key: Key) -> Bool {
   claim if result { is_in_chord(key, chord) }
 
   for tone in 0..tone_count {

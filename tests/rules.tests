@@ -53,6 +53,28 @@ test "the melody is the same with and without the band" (seed: u64, few: u8) {
     == part_of(perform(right_hand, options), :melody)
 }
 
+test "with few voices, a bass or harmony note only ends early for a higher part" (
+  seed: u64,
+  few: u8,
+) {
+  options = each_keyboard(seed, 1 + Int(few) % 10)
+  inputs = performance(seed, options)
+  events = perform(inputs, options)
+  full_stops = Set.of(
+    perform(inputs, Options { ..options, voices: 32 })
+      .filter(event => event.action == :stop)
+      .map(event => (Int(event.at), event.note.part, Int(event.note.key)))
+  )
+
+  for index, event in events {
+    if event.action == :start or event.note.part is :melody | :drums { continue }
+    if full_stops.has((event.at, event.note.part, event.note.key)) { continue }
+    taker = events[index + 1]
+    expect taker.action == :start and taker.at == event.at and taker.voice == event.voice
+    expect taker.note.part.rank > event.note.part.rank
+  }
+}
+
 // Keys from four neighboring notes, in any octave. No three of them are a chord. They land and
 // lift at uneven times, so the hand is read several times, and all are up within two seconds.
 fn fumble(seed: u64, options: Options, start: Int) -> List<TimedInput> {
