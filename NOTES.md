@@ -23,9 +23,9 @@ SPEC.md is a short brief, so these were decided without its owner.
 - Lifting fingers only changes the chord if the keys that are left make one, and stay as they are for 120 ms.
 - A chord needs three different notes. If it has two names, as C6 and Am7 do, the lowest key is the root where it can be, and otherwise the name that README.md lists first wins.
 - The chord stays when the hand lifts, and when the band stops. Until the first one, only the drums play.
-- When the chord changes, bass and harmony notes move to it at once, and those that it shares are held. One that's within a 24th of a beat of its end is just stopped.
+- When the chord changes, bass and harmony notes move to it at once, and a key that the stroke has in both chords is held. One that's within a 24th of a beat of its end is just stopped.
 - While the band is stopped, and isn't waiting for a chord, the left hand's keys sound as melody too.
-- When voices run out, the melody outranks the bass, then the drums, then the harmony. A note takes the oldest voice of the lowest part that doesn't outrank it, and otherwise isn't played.
+- When voices run out, the melody outranks the bass, then the drums, then the harmony. A note takes the oldest voice of the lowest part that doesn't outrank it, and otherwise isn't played. But the bass and the harmony never take their own voices, and nor do drums that are struck together.
 - A key that's pressed again while it's sounding is stopped and started again. But a left-hand key that's still sounding from when the band was stopped just sounds on until it's released. Releasing a key that isn't down does nothing.
 - A start is ignored while the band is playing, even in its ending.
 - Asking for the ending cuts an intro short at its next barline, and cancels a wait for a chord.

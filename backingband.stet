@@ -448,6 +448,10 @@ fn Band.read_chord(edit self, at: Frame) {
   chord = @hand.settle(at) else return
   if @chord != chord {
     @chord = chord
+
+    // Old notes end before new ones start, so that the bass takes no voice that it doesn't need.
+    @bass.let_go(edit @voices, at, chord)
+    @harmony.let_go(edit @voices, at, chord)
     @bass.bend(edit @voices, at, chord)
     @harmony.bend(edit @voices, at, chord)
   }

@@ -64,6 +64,15 @@ pub fn Player.sound(self, edit voices: Voices, at: Frame, chord: Chord) {
     }
   }
 
+  // It only takes voices from lower parts, and only when none is free.
+  claim every voice, slot in old voices.playing {
+    if slot is some(note) and not voices.keeps(old voices, voice) {
+      note.part.rank < @role.part().rank
+        and voices.playing[voice]?.part == @role.part()
+        and voices.is_full()
+    }
+  }
+
   part = @role.part()
   for tone in 0..tone_count {
     key = @key(chord, tone) else continue
@@ -73,19 +82,23 @@ pub fn Player.sound(self, edit voices: Voices, at: Frame, chord: Chord) {
   }
 }
 
-// Moves what's left of the stroke to a new chord. Notes that it shares with the last are held.
-pub fn Player.bend(self, edit voices: Voices, at: Frame, chord: Chord) {
+// Stops the notes that the stroke doesn't have in a new chord. Those that it has are held.
+pub fn Player.let_go(self, edit voices: Voices, at: Frame, chord: Chord) {
   claim voices.follows(old voices) and voices.keeps_melody(old voices)
-  claim every voice, slot in voices.playing {
-    if slot is some(note) {
-      (slot == old voices.playing[voice] or (note.part == @role.part() and @ticks_left > 1))
-        and (note.part != @role.part() or is_in_chord(note.key, chord))
+  claim every voice, slot in old voices.playing {
+    if slot is some(note) and note.part == @role.part() and not @has_key(chord, note.key) {
+      voices.playing[voice] is none
+    } else {
+      voices.keeps(old voices, voice)
     }
   }
 
   part = @role.part()
   voices.stop_where(at, note => note.part == part and not @has_key(chord, note.key))
+}
 
+// Plays what's left of the stroke in a new chord.
+pub fn Player.bend(self, edit voices: Voices, at: Frame, chord: Chord) {
   // A note that would end on the very next tick is only heard as a click.
   if @ticks_left > 1 { @sound(edit voices, at, chord) }
 }

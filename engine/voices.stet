@@ -32,6 +32,10 @@ pub spec fn Voices.melody_voices(self) -> Int { @playing.count(slot => is_melody
 
 spec fn is_melody(slot: Note?) -> Bool { slot is some(note) and note.part is :melody }
 
+pub spec fn Voices.is_full(self) -> Bool {
+  every voice in 0..@count { @playing[voice] is not none }
+}
+
 pub spec fn Voices.events_on(self, voice: Int) -> Int {
   @events.count(event => event.voice == voice)
 }
@@ -94,6 +98,16 @@ pub fn Voices.start(edit self, at: Frame, note: Note) {
       not @keeps(old self, voice)
     }
   }
+
+  // Another key's note only loses its voice to a part that may take it, and when none is free.
+  claim every voice, slot in old @playing {
+    if slot is some(other) and not (other.part == note.part and other.key == note.key) {
+      @keeps(old self, voice)
+        or (may_give_way(other.part, note.part) and @playing[voice] == note and @is_full())
+    }
+  }
+
+  claim if (old self).is_full() and not (old self).is_playing(note.part, note.key) { @is_full() }
 
   // The player is always heard, and no other part's note starts or stops one of theirs.
   claim if note.part is :melody {
@@ -191,11 +205,16 @@ fn Voices.free_voice(self) -> Voice? {
   best
 }
 
+// The bass and the harmony only ever have one stroke sounding, so they have no older note to give.
+pub spec fn may_give_way(part: Part, taker: Part) -> Bool {
+  part.rank < taker.rank or (part == taker and taker is :melody | :drums)
+}
+
 // Returns the voice with the oldest note of the lowest part, unless that part outranks the taker.
 // A tie goes by key, since a voice's number depends on what the other parts have played.
 fn Voices.voice_to_take(self, at: Frame, taker: Part) -> Voice? {
   claim if result is some(voice) {
-    @playing[voice] is some(note) and note.part.rank <= taker.rank
+    @playing[voice] is some(note) and may_give_way(note.part, taker)
   }
 
   claim if taker is :melody and @playing[0] is not none { result is not none }
@@ -209,7 +228,7 @@ fn Voices.voice_to_take(self, at: Frame, taker: Part) -> Voice? {
     invariant if best is some(chosen) {
       @playing[chosen] is some(found)
         and found.part.rank == best_cost.0
-        and best_cost.0 <= taker.rank
+        and may_give_way(found.part, taker)
     }
 
     invariant every done in 0..voice {
@@ -222,8 +241,10 @@ fn Voices.voice_to_take(self, at: Frame, taker: Part) -> Voice? {
     since = @changed_at[voice]
     if note.part.rank > taker.rank { continue }
 
-    // The notes of one chord don't take each other's voices, but the player's newest always sounds.
-    if note.part == taker and since == at and taker is not :melody { continue }
+    // The notes of one stroke, or the drums of one step, don't take each other's voices. The
+    // player's newest note always sounds.
+    if note.part == taker and taker is :bass | :harmony { continue }
+    if note.part == taker and taker is :drums and since == at { continue }
 
     cost = (note.part.rank, Int(since), Int(note.key))
     if best is none or cost < best_cost { (best, best_cost) = (voice, cost) }

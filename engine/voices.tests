@@ -67,5 +67,8 @@ test "a note takes the oldest voice of the lowest part that doesn't outrank it" 
   voices.play(2, lowest_first[newer], newer_key)
   voices.play(3, lowest_first[taker], 3)
   survivor = if older <= newer { newer_key } else { older_key }
-  expect voices.keys() == if taker < min(older, newer) { [1, 2] } else { [survivor, 3] }
+
+  // The bass and the harmony don't take their own voices.
+  is_refused = taker < min(older, newer) or (taker == min(older, newer) and taker is 0 | 2)
+  expect voices.keys() == if is_refused { [1, 2] } else { [survivor, 3] }
 }

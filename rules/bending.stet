@@ -19,8 +19,7 @@ spec fn Band.holds_shared_notes(self, before: Band, chord: Chord) -> Bool {
 
 // Whether every voice is in use, and the harmony has started nothing since `before`.
 spec fn Band.has_nothing_to_spare(self, before: Band) -> Bool {
-  every voice in 0..@voices.count {
-    @voices.playing[voice] is some(note)
-      and (note.part is not :harmony or @voices.keeps(before.voices, voice))
+  @voices.is_full() and every voice, slot in @voices.playing {
+    if slot is some(note) and note.part is :harmony { @voices.keeps(before.voices, voice) }
   }
 }
