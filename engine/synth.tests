@@ -63,3 +63,20 @@ test "a note has the same pitch and fade at any rate, on any voice" {
   expect samples.find_last_where(sample => sample != 0) is some(last)
     and 640 < last * 1000 / rate < 670
 }
+
+test "two notes that take a voice on the same frame don't click" {
+  samples = render_in_blocks(
+    [
+      event(0, :start),
+      event(550, :stop),
+      event(550, :start),
+      event(550, :stop),
+      event(550, :start),
+    ],
+    600,
+    600,
+  )
+
+  // The first note is near a peak, and the others take 64 frames to come in.
+  expect samples[549] > 4000 and (samples[550] - samples[549]).abs() < 200
+}
