@@ -63,3 +63,17 @@ test "taking over a voice doesn't click" {
   oscillator.start(Note { part: :bass, key: 43, velocity: 100 }, 16_000)
   expect (oscillator.listen(1)[0] - before[before.size - 1]).abs() < 0.01
 }
+
+// These notes are so low that a wave, a fade in and a fade out together move by less than 0.03 in a
+// frame, while a note that was cut off would jump by up to 0.34.
+test "no run of starts and stops makes the sound jump" (seed: u64) {
+  var rng = random.new(seed), oscillator = Oscillator.silent(), sound = List<F32>()
+  for _ in 0..50 {
+    part = [Part.melody, Part.bass, Part.harmony][rng.below(3)]
+    note = Note { part, key: rng.between(24, 36), velocity: rng.between(1, 127) }
+    if rng.chance(0.6) { oscillator.start(note, 48_000) } else { oscillator.stop(48_000) }
+    sound.append(oscillator.listen([0, rng.below(chunk_size), rng.below(500)][rng.below(3)]))
+  }
+
+  for i in 1..sound.size { expect (sound[i] - sound[i - 1]).abs() < 0.03 }
+}
