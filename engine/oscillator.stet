@@ -65,8 +65,13 @@ pub fn Oscillator.start(edit self, note: Note, rate: Rate) {
     ratio: patch.ratio,
     release_ms: patch.release_ms,
     noise_seed: @noise_seed +% u32(note.key),
-    leftover: @chunk[max(@used, 1) - 1],
+    leftover: @last_sample(),
   }
+}
+
+// A note that hasn't made a chunk yet still has the last sample of the one before it.
+fn Oscillator.last_sample(self) -> F32 {
+  if @leftover != 0.0 { @leftover } else { @chunk[max(@used, 1) - 1] }
 }
 
 // Fades the note out, beginning with its next chunk.
