@@ -222,6 +222,10 @@ pub fn Band.play(edit self, inputs: [TimedInput], until: Frame) fails PlayError 
   // unless the melody itself asks for more voices than there are.
   claim if succeeds and has_room { @sustains(old self, inputs) }
 
+  // A key that was last let go is silent. With the same room, one that was last pressed sounds on.
+  claim if succeeds { @has_stopped_releases(inputs) }
+  claim if succeeds and has_room { @holds_presses(inputs) }
+
   claim if succeeds { @now == until }
   claim @voices.count == old @voices.count and @split == old @split
   claim every event in @notes() { event.voice < @voices.count }
@@ -248,7 +252,11 @@ pub fn Band.play(edit self, inputs: [TimedInput], until: Frame) fails PlayError 
     invariant @melody_comes_from(inputs, lowest_key) and @has_sounded_presses(inputs[..index])
     invariant @voices.melody_voices()
       <= (old @voices).melody_voices() + melody_presses(inputs[..index], lowest_key)
-    invariant if has_room { @sustains(old self, inputs) }
+    invariant if has_room {
+      @sustains(old self, inputs) and @holds_presses(inputs[..index])
+    }
+
+    invariant @has_stopped_releases(inputs[..index])
 
     // The band stops at a fill's frame to take it in, where the timekeeper runs straight past.
     proof pausing_changes_nothing(
@@ -331,6 +339,12 @@ fn Band.handle(edit self, at: Frame, input: Input) {
   }
 
   claim if input is :release(key) { not @voices.is_playing(:melody, key) }
+  claim if input is :press(key, _) and key >= lowest_key { @voices.is_playing(:melody, key) }
+  claim every voice, slot in @voices.playing {
+    if slot is some(note) and note.part is :melody and not touches_key(input, note.key) {
+      slot == old @voices.playing[voice]
+    }
+  }
 
   match input {
     :press(key, velocity) => @press(at, key, velocity)
@@ -375,6 +389,7 @@ fn Band.start(edit self, at: Frame, section: Section) {
 
 fn Band.stop(edit self, at: Frame) {
   claim @voices.keeps_melody(old @voices)
+  claim every voice, slot in @voices.playing { slot is none or slot == old @voices.playing[voice] }
 
   @form.stop()
   silence(edit @drummer, edit @bass, edit @harmony, edit @voices, at)

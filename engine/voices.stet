@@ -57,7 +57,7 @@ pub spec fn Voices.keeps_melody(self, before: Voices) -> Bool {
   @melody_events() == before.melody_events()
     and @melody_voices() == before.melody_voices()
     and every voice, slot in before.playing {
-      if is_melody(slot) { @keeps(before, voice) }
+      if is_melody(slot) or is_melody(@playing[voice]) { @keeps(before, voice) }
     }
 }
 

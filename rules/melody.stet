@@ -74,3 +74,27 @@ spec fn Band.sustains(self, before: Band, inputs: [TimedInput]) -> Bool {
     }
   }
 }
+
+// The last of these inputs that presses this key, releases it or turns everything off.
+spec fn last_touch(inputs: [TimedInput], key: Int) -> Input? {
+  last = inputs.last() else return none
+  if touches_key(last.input, key) { last.input } else { last_touch(inputs[..inputs.size - 1], key) }
+}
+
+spec fn Band.has_stopped_releases(self, inputs: [TimedInput]) -> Bool {
+  every slot in @voices.playing {
+    if slot is some(note) and note.part is :melody {
+      last_touch(inputs, note.key) is none | some(:press(_, _))
+    }
+  }
+}
+
+spec fn Band.holds_presses(self, inputs: [TimedInput]) -> Bool {
+  every key: Key {
+    if key >= @split and last_touch(inputs, key) is some(:press(_, _)) {
+      any slot in @voices.playing {
+        slot is some(note) and note.part is :melody and note.key == key
+      }
+    }
+  }
+}
