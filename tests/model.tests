@@ -2,7 +2,10 @@
 // styles' text for itself, keeps a list of notes with the tick that each ends on, and calls none of
 // the engine's code. It never runs out of voices, and with 32, nor does the band in these tests.
 
-import backingband { Band, Input, Note, NoteEvent, Options, Part, Position, Section, Transport }
+import backingband {
+  Band, Input, Note, NoteEvent, Options, Part, Position, Section, Style, Transport, compile_style,
+}
+import random
 import ../styles
 import ./performances { between, each_keyboard, length, part_of, performance }
 
@@ -109,7 +112,7 @@ type Model {
   reading_at: Int? = none,
   chord: PlainChord? = none,
   taps: List<Int> = [],
-  tempo: Int = 112,
+  tempo: Int = 0,
   // The next tick's time, in frames multiplied by the ticks in a minute.
   time: Int = 0,
   ticks: Int = 0,
@@ -125,7 +128,7 @@ type Model {
 }
 
 fn Model.setting(self, name: Str) -> Int {
-  @row(name).to_int() else panic("a built-in style has every setting")
+  @row(name).to_int() else panic("a style has every setting")
 }
 
 fn Model.row(self, name: Str) -> Text { copy @sheets[@style].get(name) else "" }
@@ -323,11 +326,12 @@ fn Model.play_step(edit self, at: Int, place: Position, has_crash: Bool) {
   }
 }
 
-test "each note starts and stops on the frame that a plain model gives it" (seed: u64) {
+fn compare_with_model(take band_styles: List<Style>, sheets: [Sheet], seed: u64) {
   options = each_keyboard(seed)
   inputs = performance(seed, options)
-  var band = Band.new(styles.all(), options)
-  var model = Model { options, sheets: [pop, waltz, shuffle, bossa].map(read_sheet) }
+  var band = Band.new(band_styles, options)
+  var model = Model { options, sheets }
+  model.tempo = model.setting("tempo")
   for block in 1..=100 {
     until = length(options) * block / 100
     due = between(inputs, band.now, until)
@@ -348,4 +352,52 @@ test "each note starts and stops on the frame that a plain model gives it" (seed
       == model.chord.map(chord => "{chord.root} {chord.suffix}")
     model.events.clear()
   }
+}
+
+test "each note starts and stops on the frame that a plain model gives it" (seed: u64) {
+  compare_with_model(styles.all(), [pop, waltz, shuffle, bossa].map(read_sheet), seed)
+}
+
+// A row of notes, each of which is held for a drawn share of its steps, even across barlines.
+fn random_row(edit rng: random.Rng, symbols: Str, size: Int) -> Text {
+  var row = "", length = 0
+  hold = rng.float()
+  for _ in 0..size {
+    length = if 0 < length < 255 and rng.chance(hold) { length + 1 } else { Int(rng.chance(0.7)) }
+    at = rng.below(symbols.size)
+    row.add(if length == 0 { "." } else if length == 1 { symbols[at..at + 1] } else { "-" })
+  }
+
+  row
+}
+
+fn random_style(edit rng: random.Rng) -> Text {
+  (beats, steps) = (rng.between(1, 5), [1, 2, 3, 4, 6, 8, 12, 24][rng.below(8)])
+  var text = "tempo {rng.between(30, 300)}\nbeats {beats}\nsteps {steps}\n"
+  for section in ["intro", "main", "fill", "ending"] {
+    size = beats * steps * if section == "fill" { 1 } else { rng.between(1, 3) }
+    text.add("{section}\n")
+    for (name, _, _) in kit {
+      if name != "kick" and rng.chance(0.5) { continue }
+      text.add("{name} {random_row(edit rng, "xX", size).replace("-", ".")}\n")
+    }
+
+    for (name, symbols) in [("bass", "v13578"), ("harmony", "123456xxx")] {
+      if section == "fill" or rng.chance(0.2) { continue }
+      text.add("{name} {random_row(edit rng, symbols, size)}\n")
+    }
+  }
+
+  text
+}
+
+test "the band follows the model in styles that are written at random too" (seed: u64) {
+  var rng = random.new(seed +% 1), compiled = List<Style>(), sheets = List<Sheet>()
+  for _ in 0..4 {
+    text = random_style(edit rng)
+    compiled.push(Style.decode(compile_style(text)))
+    sheets.push(read_sheet(text))
+  }
+
+  compare_with_model(compiled, sheets, seed)
 }
