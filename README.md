@@ -29,7 +29,7 @@ fn main() {
 }
 ```
 
-Call `play` and `render` again for each block. Times are frames since the band was made, and a call's inputs have to be in order and inside its block, or it fails and changes nothing. The size of the blocks makes no difference to the notes or the audio. Send `:all_off` at the end, to stop what's still sounding.
+Call `play` and `render` again for each block. Times are frames since the band was made, and a call's inputs have to be in order and inside its block, or it fails and changes nothing. `band.notes()` then still has the last block's notes, so don't send them on again. The size of the blocks makes no difference to the notes or the audio. Send `:all_off` at the end, to stop what's still sounding.
 
 To hear a whole tune, `stet run demo/main.stet` writes saints.wav.
 
@@ -86,13 +86,13 @@ These hold for any styles, rate, split and number of voices. The main claims are
 
 **Starts and stops.** A voice only starts a note when it's silent, and only stops the note that it's playing, whatever the inputs. After `:all_off` nothing is sounding, so every note has been stopped exactly once. No event uses a voice beyond the number that you asked for. That the events are in order and inside their block, and which of the band's notes gives up its voice, are only tested.
 
-**The melody.** Each key at or above the split starts its note on the frame that it's pressed, and a release stops it. A melody note only starts or stops on the frame of a key or of `:all_off`. One that's sounding when `play` is called keeps its voice through that call, unless its own key is touched, `:all_off` is sent, or the melody's held and newly pressed notes outnumber the voices. The left hand's keys don't count toward that, and start no melody note, while the band is playing and hasn't been asked to stop or end. For a band that's waiting for a chord, or ending, that's proved of each input, and not of a whole call.
+**The melody.** Each key at or above the split starts its note on the frame that it's pressed. After a call, a key that it last released is silent. A melody note only starts or stops on the frame of a key or of `:all_off`. One that's sounding when `play` is called keeps its voice through that call, and one that the right hand presses in the call is sounding at its end. The exceptions are when its own key is touched again, `:all_off` is sent, or the melody's held and newly pressed notes outnumber the voices. A left-hand key that's pressed while the band is playing, and hasn't been asked to stop or end, starts no melody note and doesn't count toward that. For a band that's waiting for a chord, or ending, that's proved of each input, and not of a whole call. One that's pressed while the band is stopped does count, for as long as it's held.
 
-**The chord.** After any call, it's the last one that was read from the keys below the split. If no reading was a chord, the previous chord stays, and such a reading changes no note. A chord is never read while a left-hand key outside it is down, and once the hand has settled on one that's recognized, it's the band's. These claims use the hand's own code to say when the keys are read, and which chord they make. So the waits for fingers are only tested, and so is naming the chord, on every set of the twelve notes.
+**The chord.** After any call, it's the last one that was read from the keys below the split. If no reading was a chord, the previous chord stays, and such a reading changes no note. A reading never finds a chord that leaves out a left-hand key that's down, or that has gone down since the last reading or `:all_off`. Once the hand has settled on one that's recognized, it's the band's. These claims use the hand's own code to say when the keys are read, and which chord they make. So the waits for fingers are only tested, and so is naming the chord, on every set of the twelve notes.
 
 **Fills.** Two bands that start alike, and whose inputs differ only in their fills, have the same clock, tempo, style and place in the song, after every call. While the inputs are only fills and keys, and no ending or new style is on its way, the barlines stay exactly a bar apart. No bar gives way to the next before its last tick, and `play` leaves no tick unplayed. What a fill plays, and that it leaves the bass and harmony alone, are only tested.
 
-**The bass and harmony.** Each of their notes that's sounding is a note of the current chord, after every input, tick and change of chord. A silent band would meet that too: that the style's notes are played at all, and on the right keys, is only tested.
+**The bass and harmony.** Each of their notes that's sounding is a note of the current chord, after every input, tick and change of chord. A change of chord leaves alone each note that its stroke also has in the new chord, unless the bass takes a harmony note's voice when none is free. A silent band would meet those too: that the style's notes are played at all, which keys a stroke has, and which notes make each kind of chord, are only tested.
 
 **Lengths.** None of the band's notes sounds unless it's playing. Each shares its stroke's or drum's count of ticks, which starts at the full length and falls by one on every tick. Nothing tops it up, and the note has stopped by the time it reaches 0. A tick that begins no step, and doesn't end the song, stops no note early. That the other ticks stop only the notes they should, that the right step is due, and the frame on each event, are only tested.
 
@@ -108,7 +108,7 @@ These hold for any styles, rate, split and number of voices. The main claims are
 ## What's only tested
 Besides what's named above, these are only tested: the audio, the tapped tempo, the style notation, the order of the sections, and that the size of the blocks makes no difference.
 
-tests/rules.tests tries the rules on notes, voices, the melody, fumbled chords and fills on random performances. tests/model.tests compares the frame, key and velocity of every start and stop with a plain model of the band, for the built-in styles and with voices to spare. Both run at rates from 1,000 to 1,000,000, and with any split.
+tests/rules.tests tries the rules on notes, voices, the melody, fumbled and slapped chords, and fills on random performances. tests/model.tests compares the frame, key and velocity of every start and stop with a plain model of the band, for built-in and random styles, with voices to spare. Both run at rates from 1,000 to 1,000,000, and with any split.
 
 ## Speed
 `stet build bench/main.stet -o tmp/bench` builds a benchmark that plays an hour at 48 kHz, in blocks of 128 frames. On one core with AVX-512, the notes took 0.05 s. With audio it took 2.4 s, or 7 s with all 32 voices sounding. `play` reuses one list for its notes, and only allocates when that has to grow.

@@ -272,7 +272,7 @@ pub fn Band.play(edit self, inputs: [TimedInput], until: Frame) fails PlayError 
   @now = until
 }
 
-// Returns the notes that the latest `play` started and stopped, in order.
+// Returns the notes that the latest `play` to succeed started and stopped, in order.
 pub fn Band.notes(self) -> [NoteEvent] { @voices.events }
 
 // Every event that the band has ever returned.
