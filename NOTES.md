@@ -4,7 +4,7 @@
 SPEC.md is a short brief, so these were decided without its owner.
 
 - **Is the melody one voice or several?** Several. The player may hold as many notes as there are voices, and the band gets what's left, which may be nothing.
-- **Is the left hand part of the melody while the band is stopped?** Yes. So if the melody has every voice, a left-hand key can then take one from the right hand. Keys that are held as the band starts keep their voices too: with four voices and a triad held, the right hand gets one note at a time, or takes the triad's if they're older. If the spec's "accompaniment" includes the left hand, its notes should rank below the right hand's.
+- **Is the left hand part of the melody while the band is stopped?** Yes. So if the melody has every voice, a left-hand key can then take one from the right hand. Keys that are held as the band starts keep their voices too, so with four voices a held triad leaves one for the right hand and the band together. If the spec's "accompaniment" includes the left hand, its notes should rank below the right hand's.
 - **Is a chord with a brushed stray key an unrecognized handful?** Yes, until the stray is up and the rest have stayed down for 120 ms. Taking the rest at once would be quicker, but would let a slap of wrong keys change the chord.
 - **Should a damaged style always be refused?** Only one that's cut short or malformed is. There's no checksum, so nearly half of the one-bit changes to the pop style load as a different style.
 - **Does a long note end at a change of style, or at the ending?** No. It rings on for its length, unless its part plays again or the band stops.
