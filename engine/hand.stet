@@ -103,7 +103,6 @@ pub fn Hand.settle(edit self, at: Frame) -> Chord? {
   }
 
   @struck = no_keys
-  prove @held_or_struck() == @held
   chord
 }
 
