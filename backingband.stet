@@ -372,6 +372,10 @@ fn Band.handle(edit self, at: Frame, input: Input) {
 }
 
 fn Band.press(edit self, at: Frame, key: Key, velocity: Velocity) {
+  claim every voice, slot in @voices.playing {
+    if slot is some(note) and note.key != key { slot == old @voices.playing[voice] }
+  }
+
   if key < @split { @hand.press(at, key) }
 
   // With the band stopped, the left hand is heard too, as on a piano.
