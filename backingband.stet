@@ -36,6 +36,7 @@ pub type NoteMask = chords.NoteMask
 pub type Chord = chords.Chord
 pub type Quality = chords.Quality
 pub type Interval = chords.Interval
+pub type Fingering = hand.Fingering
 
 pub type Tempo = notes.Tempo
 pub type Section = form.Section
@@ -73,6 +74,8 @@ pub type Input =
   // Chooses one of the band's styles by its position. A band that's playing changes at a barline,
   // and keeps its tempo. Otherwise it takes the style's.
   | select_style(Size)
+  // Applies from the next reading of the left hand's keys, and doesn't cause one.
+  | set_fingering(Fingering)
 
 pub data TimedInput { at: Frame, input: Input }
 
@@ -81,6 +84,7 @@ pub data Options {
   voices: VoiceCount = 16,
   // Keys below this one choose the chord, and the rest play the melody.
   split: Key = 60,
+  fingering: Fingering = :full,
 }
 
 // Why a call of `play` was refused. The number is a position in its list of inputs.
@@ -112,7 +116,7 @@ pub type Band {
   voices: Voices,
 }
   claim @bass.role is :bass and @harmony.role is :harmony
-  // Once the left hand has settled on a chord, that's the band's chord.
+  // Once the left hand has settled on a full chord, that's the band's chord.
   claim if @hand.settles_at() is none and @hand.chord() is some(held) { @chord == held }
   claim every key: Key {
     if @hand.is_down(key) { key < @split }
@@ -142,7 +146,7 @@ pub fn Band.new(take styles: List<Style>, options: Options = Options {}) -> Band
 
   Band {
     split: options.split,
-    hand: Hand.new(options.rate),
+    hand: Hand.new(options.rate, options.fingering),
     taps: Taps.new(options.rate),
     clock: BeatClock.new(options.rate, styles[0].tempo()),
     form: Form.new(styles),
@@ -156,6 +160,8 @@ pub fn Band.tempo(self) -> Tempo { @clock.tempo }
 pub fn Band.style(self) -> Size { @form.style }
 
 pub fn Band.transport(self) -> Transport { @form.transport }
+
+pub fn Band.fingering(self) -> Fingering { @hand.fingering }
 
 // Plays the frames from `now` up to but not including `until`, and leaves the result in `notes`.
 // The inputs have to be in order, and inside those frames. A call that fails changes nothing.
@@ -368,6 +374,7 @@ fn Band.handle(edit self, at: Frame, input: Input) {
       @form.select_style(index)
       if @form.transport is not :playing(_) { @clock.set_tempo(@form.styles[index].tempo()) }
     }
+    :set_fingering(fingering) => @hand.set_fingering(fingering)
   }
 }
 

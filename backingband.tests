@@ -19,8 +19,8 @@ const march = """
   bass    8-
   """
 
-fn new_band() -> Band {
-  Band.new([Style.decode(compile_style(march)), styles.waltz()], Options { rate: 1000 })
+fn new_band(fingering: Fingering = :full) -> Band {
+  Band.new([Style.decode(compile_style(march)), styles.waltz()], Options { rate: 1000, fingering })
 }
 
 fn at(frame: Frame, input: Input) -> TimedInput { TimedInput { at: frame, input } }
@@ -69,9 +69,9 @@ test "mistimed inputs are refused, and none of that call's inputs is played" {
 }
 
 // Plays a millisecond at a time, and lists the changes of chord, as in "40:C 540:Am".
-fn chords_heard(inputs: [TimedInput]) -> Text {
-  var band = new_band(), changes = List<Text>()
-  for frame in 0..1000 {
+fn chords_heard(inputs: [TimedInput], fingering: Fingering = :full) -> Text {
+  var band = new_band(fingering), changes = List<Text>()
+  for frame in 0..2000 {
     before = band.chord
     band.play(inputs.filter(timed => timed.at == frame), frame + 1)
     if band.chord != before and band.chord is some(chord) { changes.push("{frame}:{chord}") }
@@ -314,8 +314,8 @@ test "the waits, the beat and the taps take the same time at an audio rate" {
   expect band.tempo() == 120
 }
 
-test "the defaults are 44,100 frames a second, 16 voices and middle C" {
-  expect Options {} == Options { rate: 44_100, voices: 16, split: 60 }
+test "the defaults are 44,100 frames a second, 16 voices, middle C and full fingering" {
+  expect Options {} == Options { rate: 44_100, voices: 16, split: 60, fingering: :full }
 }
 
 test "a held melody note sounds on while the left hand changes chord, even with one voice" {
@@ -340,4 +340,87 @@ test "the transport shows the beat of the bar" {
   var band = new_band()
   band.play([at(0, :start(:main))], until)
   expect band.transport() is :playing(position) and position.beat() == beat
+}
+
+const easy_chords: List<(List<Int>, Text)> = [
+  ([48], "C"),
+  ([36, 48], "C"),
+  ([46, 48], "Cm"),
+  ([47, 48], "C7"),
+  ([46, 47, 48], "Cm7"),
+  ([44, 45], "Am"),
+  ([41, 43], "G7"),
+  ([53, 54], "F#7"),
+  ([51, 54], "F#m"),
+  ([48, 52], "C"),
+  ([48, 55], "C"),
+  ([45, 48], "Am"),
+]
+
+test "an easy chord is only one in easy fingering, and a full chord is one in any" {
+  fingering = each(Fingering.all)
+  for (keys, name) in easy_chords {
+    expected = if fingering == :easy { "40:{name}" } else { "" }
+    expect chords_heard(press_all(0, keys), fingering) == expected
+  }
+
+  expect chords_heard(press_all(0, [43, 48, 52]), fingering) == "40:C"
+}
+
+test "a handful that isn't even an easy chord leaves the previous one" {
+  handfuls: List<List<Int>> = [[48, 53], [36, 52], [48, 50, 52], [36, 46, 48], [45, 46, 47, 48]]
+  inputs = press_all(0, [43]) + release_all(200, [43]) + press_all(500, each(handfuls))
+  expect chords_heard(inputs, :easy) == "40:G"
+}
+
+test "what's left of a grip as it lifts isn't an easy chord" {
+  minor = press_all(0, [46, 48]) + release_all(500, [48]) + release_all(1000, [46])
+  expect chords_heard(minor, :easy) == "40:Cm"
+  major = press_all(0, c_major) + release_all(500, [48]) + release_all(1000, [52])
+  expect chords_heard(major, :easy) == "40:C"
+}
+
+test "an easy chord is found even if it overlaps the last one" {
+  both = press_all(0, [48]) + press_all(1000, [53])
+  expect chords_heard(both + release_all(1100, [48]), :easy) == "40:C 1220:F"
+  expect chords_heard(both + release_all(1020, [48]), :easy) == "40:C 1040:F"
+}
+
+test "an added key is a new grip, but one that's only brushed isn't" {
+  held = press_all(0, [48])
+  expect chords_heard(held + press_all(500, [47]) + release_all(1000, [47]), :easy) == "40:C 540:C7"
+  brushed = held + press_all(500, [50]) + release_all(520, [50])
+  expect chords_heard(brushed, :easy) == "40:C 540:D7 660:C"
+}
+
+test "a key that's pressed again with no release is a new grip" {
+  inputs = press_all(0, [46, 48]) + press_all(300, [48]) + release_all(500, [46])
+  expect chords_heard(inputs, :easy) == "40:Cm 620:C"
+}
+
+test "one finger starts a band that's waiting, and moves its notes" {
+  var band = new_band(:easy)
+  events = band.hear([at(0, :start_on_chord(:main))] + press_all(100, [43]), 300)
+  expect starts(events, :drums) == "140+36" and score(events, :bass) == "140+43"
+  expect band.chord == Chord { root: 7, quality: :major } and score(events, :melody) == ""
+  expect score(band.hear(release_all(300, [43]) + press_all(300, [48]), 400), :bass)
+    == "340-43 340+36"
+}
+
+test "a reading uses the fingering that's then in force, and a change causes no reading" {
+  (frame, expected) = each((20, "40:C"), (40, "40:C"), (41, ""), (500, ""))
+  expect chords_heard(press_all(0, [48]) + [at(frame, :set_fingering(:easy))]) == expected
+  expect chords_heard(press_all(0, [48]) + [at(20, :set_fingering(:full))], :easy) == ""
+}
+
+test "a grip counts whichever fingering it was pressed in" {
+  both = press_all(0, [48]) + press_all(300, [53])
+  expect chords_heard(both + release_all(500, [48]) + [at(600, :set_fingering(:easy))]) == "620:F"
+}
+
+test "stopping, all_off and choosing a style keep the fingering" {
+  var band = new_band()
+  button = each(Input.stop, Input.ending, Input.all_off, Input.select_style(1))
+  band.play([at(0, :set_fingering(:easy)), at(0, :start(:main)), at(10, button)], 9000)
+  expect band.fingering() == :easy
 }

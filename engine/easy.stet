@@ -8,6 +8,9 @@ const white_keys: NoteMask = 0b1010_1011_0101
 
 // Returns the easy chord of a handful that has these notes, and these keys at its ends.
 pub fn recognize(held: NoteMask, lowest: Key, highest: Key) -> Chord? {
+  // A handful with a stray note is never taken for a chord.
+  claim if result is some(chord) { held & ~(chord.notes() | marks(chord.root)) == 0 }
+
   top = highest % 12
   below = held & ~bit_of(top)
   if below == 0 { return Chord { root: top, quality: :major } }
@@ -26,6 +29,10 @@ fn marked_quality(root: PitchClass, below: NoteMask) -> Quality? {
   if below == black { return :minor }
   if below == white { return :seventh }
   if below == black | white { :minor_seventh } else { none }
+}
+
+pub spec fn marks(root: PitchClass) -> NoteMask {
+  nearest_below(root, black_keys) | nearest_below(root, white_keys)
 }
 
 // With a note rotated into the lowest bit, the nearest one below it is in the highest that's set.

@@ -1,7 +1,15 @@
 // Follows the keys under the left hand, and waits for them to settle before it reads a chord.
 
 import ./chords { Chord, NoteMask, bit_of }
+import ./easy
 import ./notes { Frame, Key, Rate }
+
+// How the left hand's keys choose a chord.
+pub type Fingering =
+  // A chord takes three or more of its notes.
+  | full
+  // One or two keys can make a chord too.
+  | easy
 
 // The fingers of one chord land within this long of each other.
 const press_wait_ms = 40
@@ -18,14 +26,19 @@ const no_keys: Keys = [0; 11]
 
 pub type Hand {
   rate: Rate,
+  pub readonly fingering: Fingering,
   held: Keys = no_keys,
   // The keys that have gone down during this wait, even if they've come up again.
   struck: Keys = no_keys,
+  // The latest keys to go down during one wait and still be down at its end.
+  grip: Keys = no_keys,
   wait: Wait = :idle,
 }
   claim @wait is :after_press(_) or @struck == no_keys
 
-pub fn Hand.new(rate: Rate) -> Hand { Hand { rate } }
+pub fn Hand.new(rate: Rate, fingering: Fingering) -> Hand { Hand { rate, fingering } }
+
+pub fn Hand.set_fingering(edit self, fingering: Fingering) { @fingering = fingering }
 
 spec fn has_key(keys: Keys, key: Key) -> Bool { (keys[key / 12] >> (key % 12)) & 1 == 1 }
 
@@ -70,6 +83,7 @@ pub fn Hand.forget(edit self) {
 
   @held = no_keys
   @struck = no_keys
+  @grip = no_keys
   @wait = :idle
 }
 
@@ -90,7 +104,7 @@ pub fn Hand.readings_left(self) -> Size {
 pub fn Hand.settle(edit self, at: Frame) -> Chord? {
   claim result == (old self).chord()
   claim if (old self).has_no_chord() { @has_no_chord() }
-  claim if @settles_at() is none { @chord() == result }
+  claim if @settles_at() is none and @chord() is not none { @chord() == result }
   claim if (old self).settles_at() is not none { @readings_left() < (old self).readings_left() }
 
   chord = @chord()
@@ -102,6 +116,8 @@ pub fn Hand.settle(edit self, at: Frame) -> Chord? {
     @release_wait(at)
   }
 
+  grip = @held_and_struck()
+  if grip != no_keys { @grip = grip }
   @struck = no_keys
   chord
 }
@@ -132,18 +148,36 @@ pub spec fn Hand.chord_read_before(self, until: Frame) -> Chord? {
 }
 
 // Whether neither the whole handful nor the keys that are still down make a chord.
-pub spec fn Hand.has_no_chord(self) -> Bool { @chord() is none and chord_of(@held) is none }
+pub spec fn Hand.has_no_chord(self) -> Bool {
+  @chord() is none and chord_of(@held, @fingering is :easy) is none
+}
 
 // A quick stab counts as a chord even though its keys are already up.
 pub fn Hand.chord(self) -> Chord? {
   // A handful is judged whole. A chord has every key that's down, or went down during this wait.
   claim if result is some(chord) {
     every key: Key {
-      if @is_down(key) or @was_struck(key) { chord.notes() & bit_of(key) != 0 }
+      if @is_down(key) or @was_struck(key) {
+        fingered_notes(chord, @fingering is :easy) & bit_of(key) != 0
+      }
     }
   }
 
-  chord_of(@held_or_struck())
+  chord_of(@held_or_struck(), @allows_easy_chord())
+}
+
+// Any lone key is an easy chord, so what a lifting hand leaves behind mustn't be taken for one.
+fn Hand.allows_easy_chord(self) -> Bool {
+  @fingering is :easy and match @wait {
+    :after_press(_) => true
+    :after_release(_) => @held == @grip
+    :idle => false
+  }
+}
+
+// The notes that a hand may play to ask for a chord.
+spec fn fingered_notes(chord: Chord, may_be_easy: Bool) -> NoteMask {
+  if may_be_easy { chord.notes() | easy.marks(chord.root) } else { chord.notes() }
 }
 
 fn Hand.held_or_struck(self) -> Keys {
@@ -154,23 +188,53 @@ fn Hand.held_or_struck(self) -> Keys {
   keys
 }
 
+fn Hand.held_and_struck(self) -> Keys {
+  claim every octave in 0..result.size { result[octave] == @held[octave] & @struck[octave] }
+
+  var keys = @held
+  for octave in 0..keys.size { keys[octave] &= @struck[octave] }
+  keys
+}
+
 fn Hand.release_wait(self, at: Frame) -> Wait {
   :after_release(at + @rate * release_wait_ms / 1000)
 }
 
-fn chord_of(keys: Keys) -> Chord? {
+// Keys that make a full chord always make that one.
+fn chord_of(keys: Keys, may_be_easy: Bool) -> Chord? {
   claim if result is some(chord) {
-    every octave in keys { octave & ~chord.notes() == 0 }
+    every octave in keys { octave & ~fingered_notes(chord, may_be_easy) == 0 }
   }
 
-  var all_octaves: NoteMask = 0, lowest_octave: NoteMask = 0
-  for at, octave in reverse keys {
-    invariant every done in at..keys.size { keys[done] & ~all_octaves == 0 }
+  lowest = try lowest_key(keys)
+  held = notes_of(keys)
+  full = chords.recognize(held, lowest % 12)
+  if full is none and may_be_easy {
+    easy.recognize(held, lowest, try highest_key(keys))
+  } else {
+    full
+  }
+}
+
+fn notes_of(keys: Keys) -> NoteMask {
+  claim every octave in keys { octave & ~result == 0 }
+
+  var all_octaves: NoteMask = 0
+  for at, octave in keys {
+    invariant every done in 0..at { keys[done] & ~all_octaves == 0 }
 
     all_octaves |= octave
-    if octave != 0 { lowest_octave = octave }
   }
 
-  if lowest_octave == 0 { return none }
-  chords.recognize(all_octaves, lowest_octave.trailing_zeros())
+  all_octaves
+}
+
+fn lowest_key(keys: Keys) -> Key? {
+  octave = try keys.find_where(mask => mask != 0)
+  12 * octave + keys[octave].trailing_zeros()
+}
+
+fn highest_key(keys: Keys) -> Key? {
+  octave = try keys.find_last_where(mask => mask != 0)
+  12 * octave + 31 - keys[octave].leading_zeros()
 }

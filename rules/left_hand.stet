@@ -1,5 +1,5 @@
 // The terms in which Band's claims say which chords the left hand has played. They follow the keys
-// below the split and all_off, and know nothing of the melody or the band.
+// below the split, the fingering and all_off, and know nothing of the melody or the band.
 
 part of backingband
 
@@ -21,6 +21,7 @@ spec fn moved(hand: Hand, split: Key, timed: TimedInput) -> Hand {
     :press(key, _) if key < split => next.press(timed.at, key)
     :release(key) => next.release(timed.at, key)
     :all_off => next.forget()
+    :set_fingering(fingering) => next.set_fingering(fingering)
     else => {}
   }
 

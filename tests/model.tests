@@ -3,7 +3,8 @@
 // the engine's code. It never runs out of voices, and with 32, nor does the band in these tests.
 
 import backingband {
-  Band, Input, Note, NoteEvent, Options, Part, Position, Section, Style, Transport, compile_style,
+  Band, Fingering, Input, Note, NoteEvent, Options, Part, Position, Section, Style, Transport,
+  compile_style,
 }
 import random
 import ../styles
@@ -82,6 +83,34 @@ fn chord_of(keys: [Int]) -> PlainChord? {
   names.min_by(chord => chord.root != lowest).map(chord => copy chord)
 }
 
+fn nearest_key_below(key: Int, is_black: Bool) -> Int {
+  var below = key - 1
+  while (below.floor_mod(12) is 1 | 3 | 6 | 8 | 10) != is_black { below -= 1 }
+  below
+}
+
+fn named_chord(key: Int, suffix: Str) -> PlainChord {
+  entry = chord_book.first_where(entry => entry.0 == suffix) else panic("the book has it")
+  PlainChord { root: key % 12, suffix, intervals: entry.1 }
+}
+
+fn are_same_keys(keys: [Int], others: [Int]) -> Bool { Set.of(keys) == Set.of(others) }
+
+fn easy_chord_of(keys: [Int]) -> PlainChord? {
+  (lower, upper) = (try keys.min(), try keys.max())
+  black = nearest_key_below(upper, is_black: true)
+  white = nearest_key_below(upper, is_black: false)
+  if keys.all(key => key % 12 == upper % 12) { return named_chord(upper, "") }
+  if are_same_keys(keys, [black, upper]) { return named_chord(upper, "m") }
+  if are_same_keys(keys, [white, upper]) { return named_chord(upper, "7") }
+  if are_same_keys(keys, [black, white, upper]) { return named_chord(upper, "m7") }
+  for (apart, suffix) in [(4, ""), (7, ""), (3, "m")] {
+    if are_same_keys(keys, [lower, lower + apart]) { return named_chord(lower, suffix) }
+  }
+
+  none
+}
+
 fn keys_for(part: Part, symbol: u8, chord: PlainChord) -> List<Int> {
   if part == :harmony {
     rising = List.filled_by(36, up => 52 + up).filter(key => chord.has(key))
@@ -107,8 +136,10 @@ data Stroke { part: Part, symbol: u8, velocity: Int, last_tick: Int }
 type Model {
   options: Options,
   sheets: List<Sheet>,
+  fingering: Fingering,
   held: List<Int> = [],
   struck: List<Int> = [],
+  grip: List<Int> = [],
   reading_at: Int? = none,
   chord: PlainChord? = none,
   taps: List<Int> = [],
@@ -200,6 +231,7 @@ fn Model.handle(edit self, at: Int, input: Input) {
       @stop_notes(at, _ => true)
       (@held, @struck, @reading_at) = ([], [], none)
     }
+    :set_fingering(fingering) => @fingering = fingering
     :tap => @tap(at)
     :set_tempo(tempo) => @set_tempo(tempo)
     :select_style(index) => {
@@ -234,7 +266,14 @@ fn Model.run_until(edit self, until: Int) {
 }
 
 fn Model.read_hand(edit self, at: Int) {
-  found = chord_of(@held + @struck)
+  handful = @held + @struck
+  var found = chord_of(handful)
+  if found is none and @fingering == :easy {
+    if not @struck.is_empty() or are_same_keys(@held, @grip) { found = easy_chord_of(handful) }
+  }
+
+  still_down = @struck.filter(key => @held.has(key))
+  if not still_down.is_empty() { @grip = still_down }
   was_brushed = @struck.any(key => not @held.has(key))
   @reading_at = if was_brushed { at + @options.rate * 120 / 1000 } else { none }
   @struck.clear()
@@ -330,7 +369,7 @@ fn compare_with_model(take band_styles: List<Style>, sheets: [Sheet], seed: u64)
   options = each_keyboard(seed)
   inputs = performance(seed, options)
   var band = Band.new(band_styles, options)
-  var model = Model { options, sheets }
+  var model = Model { options, sheets, fingering: options.fingering }
   model.tempo = model.setting("tempo")
   for block in 1..=100 {
     until = length(options) * block / 100
