@@ -34,6 +34,7 @@ pub type NoteEvent = notes.NoteEvent
 
 pub type NoteMask = chords.NoteMask
 pub type Chord = chords.Chord
+pub type SlashChord = chords.SlashChord
 pub type Quality = chords.Quality
 pub type Interval = chords.Interval
 pub type Fingering = hand.Fingering
@@ -105,6 +106,8 @@ pub type Band {
   pub readonly now: Frame = 0,
   // The last chord that was recognized.
   pub readonly chord: Chord? = none,
+  // The same chord, with its bass note.
+  pub readonly slash_chord: SlashChord? = none,
   split: Key,
   hand: Hand,
   taps: Taps,
@@ -116,8 +119,10 @@ pub type Band {
   voices: Voices,
 }
   claim @bass.role is :bass and @harmony.role is :harmony
-  // Once the left hand has settled on a full chord, that's the band's chord.
-  claim if @hand.settles_at() is none and @hand.chord() is some(held) { @chord == held }
+  claim @chord == @slash_chord?.chord
+  // Once the left hand has settled on a full chord, that's the band's chord. Its bass note may be
+  // from an earlier fingering.
+  claim if @hand.settles_at() is none and @hand.chord() is some(held) { @chord == held.chord }
   claim every key: Key {
     if @hand.is_down(key) { key < @split }
   }
@@ -186,10 +191,10 @@ pub fn Band.play(edit self, inputs: [TimedInput], until: Frame) fails PlayError 
     every voice in 0..notes.max_voices { notes.sounding(@history(), voice) is none }
   }
 
-  // The chord is the last one that the left hand played. If no reading of its keys is a chord, the
-  // previous one stays.
+  // The chord and its bass note are the last that the left hand played. If no reading of its keys
+  // is a chord, the previous ones stay.
   claim if succeeds {
-    @chord == (chord_played(old @hand, @split, inputs, until) else old @chord)
+    @slash_chord == (chord_played(old @hand, @split, inputs, until) else old @slash_chord)
   }
 
   claim if succeeds {
@@ -242,11 +247,12 @@ pub fn Band.play(edit self, inputs: [TimedInput], until: Frame) fails PlayError 
   for index, timed in inputs {
     invariant if index > 0 and inputs[index - 1].input is :all_off { @is_idle() and @is_silent() }
     invariant identical(@hand, hand_after(old @hand, @split, inputs[..index]))
-    invariant @chord
+    invariant @slash_chord
       == if index == 0 {
-        old @chord
+        old @slash_chord
       } else {
-        chord_played(old @hand, @split, inputs[..index - 1], inputs[index - 1].at) else old @chord
+        chord_played(old @hand, @split, inputs[..index - 1], inputs[index - 1].at)
+          else old @slash_chord
       }
 
     invariant identical(
@@ -322,7 +328,7 @@ fn Band.handle(edit self, at: Frame, input: Input) {
 
   spec lowest_key = if old @form.transport is :stopped { 0 } else { old @split }
 
-  claim @chord == old @chord
+  claim @slash_chord == old @slash_chord
   claim if (old self).is_steady([TimedInput { at, input }]) { @keeps_barlines(old self) }
   claim identical(@timekeeper(), (old self).timekeeper().given(TimedInput { at, input }))
   claim if input is :fill { identical(@timekeeper(), (old self).timekeeper()) }
@@ -426,8 +432,8 @@ fn Band.run_until(edit self, until: Frame) {
   claim if @form.is_running() { @clock.next_tick >= until }
   claim if (old @form).plays_on() { @form.plays_on() }
   claim if (old @form).is_steady() { @keeps_barlines(old self) }
-  claim if (old @hand).has_no_chord() { @chord == old @chord }
-  claim @chord == ((old @hand).chord_read_before(until) else old @chord)
+  claim if (old @hand).has_no_chord() { @slash_chord == old @slash_chord }
+  claim @slash_chord == ((old @hand).chord_read_before(until) else old @slash_chord)
   claim identical(@hand, (old @hand).rested_until(until))
   claim identical(@timekeeper(), (old self).timekeeper().run_until(until))
   claim @voices.keeps_melody(old @voices)
@@ -436,8 +442,8 @@ fn Band.run_until(edit self, until: Frame) {
     decreases (@hand.readings_left(), max(0, until - @clock.next_tick))
     invariant identical(@hand.rested_until(until), (old @hand).rested_until(until))
     invariant identical(@timekeeper().run_until(until), (old self).timekeeper().run_until(until))
-    invariant (@hand.chord_read_before(until) else @chord)
-      == ((old @hand).chord_read_before(until) else old @chord)
+    invariant (@hand.chord_read_before(until) else @slash_chord)
+      == ((old @hand).chord_read_before(until) else old @slash_chord)
 
     tick_at: Size = if @form.is_running() { @clock.next_tick } else { until }
     if @hand.settles_at() is some(at) and at <= tick_at and at < until {
@@ -453,13 +459,13 @@ fn Band.run_until(edit self, until: Frame) {
 fn Band.read_chord(edit self, at: Frame) {
   // Keys that aren't a chord change nothing but the wait for them, and a chord is always taken up.
   claim if (old @hand).chord() is some(held) {
-    @chord == held
+    @slash_chord == held
   } else {
     identical(self, Band { ..old self, hand: @hand })
   }
 
   // A new chord doesn't disturb the notes that it shares with the last.
-  claim if @chord is some(chord) { @holds_shared_notes(old self, chord) }
+  claim if @slash_chord is some(chord) { @holds_shared_notes(old self, chord) }
 
   claim identical(@hand, (old @hand).settled(at))
   claim if (old @form).plays_on() { @form.plays_on() }
@@ -471,15 +477,16 @@ fn Band.read_chord(edit self, at: Frame) {
 
   claim @voices.keeps_melody(old @voices)
 
-  chord = @hand.settle(at) else return
-  if @chord != chord {
-    @chord = chord
+  slash = @hand.settle(at) else return
+  if @slash_chord != slash {
+    moves_harmony = @chord != slash.chord
+    (@chord, @slash_chord) = (slash.chord, slash)
 
     // Old notes end before new ones start, so that the bass takes no voice that it doesn't need.
-    @bass.let_go(edit @voices, at, chord)
-    @harmony.let_go(edit @voices, at, chord)
-    @bass.bend(edit @voices, at, chord)
-    @harmony.bend(edit @voices, at, chord)
+    @bass.let_go(edit @voices, at, slash)
+    if moves_harmony { @harmony.let_go(edit @voices, at, slash) }
+    @bass.bend(edit @voices, at, slash)
+    if moves_harmony { @harmony.bend(edit @voices, at, slash) }
   }
 
   if @form.transport is :waiting_for_chord(section) { @start(at, section) }
@@ -534,7 +541,9 @@ fn Band.play_step(edit self, at: Frame, step: Step) {
   if step.bass is some(stroke) { @bass.begin(edit @voices, at, stroke, ticks, is_on_beat) }
   if step.harmony is some(stroke) { @harmony.begin(edit @voices, at, stroke, ticks, is_on_beat) }
 
-  if step.bass is not none and @chord is some(chord) { @bass.sound(edit @voices, at, chord) }
+  if step.bass is not none and @slash_chord is some(chord) { @bass.sound(edit @voices, at, chord) }
   @drummer.strike(edit @voices, at, step)
-  if step.harmony is not none and @chord is some(chord) { @harmony.sound(edit @voices, at, chord) }
+  if step.harmony is not none and @slash_chord is some(chord) {
+    @harmony.sound(edit @voices, at, chord)
+  }
 }

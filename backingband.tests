@@ -72,9 +72,11 @@ test "mistimed inputs are refused, and none of that call's inputs is played" {
 fn chords_heard(inputs: [TimedInput], fingering: Fingering = :full) -> Text {
   var band = new_band(fingering), changes = List<Text>()
   for frame in 0..2000 {
-    before = band.chord
+    before = band.slash_chord
     band.play(inputs.filter(timed => timed.at == frame), frame + 1)
-    if band.chord != before and band.chord is some(chord) { changes.push("{frame}:{chord}") }
+    if band.slash_chord != before and band.slash_chord is some(chord) {
+      changes.push("{frame}:{chord}")
+    }
   }
 
   changes.join(" ")
@@ -364,7 +366,8 @@ test "an easy chord is only one in easy fingering, and a full chord is one in an
     expect chords_heard(press_all(0, keys), fingering) == expected
   }
 
-  expect chords_heard(press_all(0, [43, 48, 52]), fingering) == "40:C"
+  expect chords_heard(press_all(0, [43, 48, 52]), fingering)
+    == if fingering == :on_bass { "40:C/G" } else { "40:C" }
 }
 
 test "a handful that isn't even an easy chord leaves the previous one" {
@@ -423,4 +426,72 @@ test "stopping, all_off and choosing a style keep the fingering" {
   button = each(Input.stop, Input.ending, Input.all_off, Input.select_style(1))
   band.play([at(0, :set_fingering(:easy)), at(0, :start(:main)), at(10, button)], 9000)
   expect band.fingering() == :easy
+}
+
+const c_over_e = [40, 43, 48]
+
+test "on-bass fingering moves the bass to the lowest key's note, and holds the harmony" {
+  text = """
+    tempo 60
+    beats 4
+    steps 1
+    intro
+    rim     x...
+    main
+    bass    1-58
+    harmony x---
+    fill
+    snare   xxxx
+    ending
+    crash   x...
+    """
+  var band =
+    Band.new([Style.decode(compile_style(text))], Options { rate: 1000, fingering: :on_bass })
+  inputs = press_all(0, c_major)
+    + release_all(50, c_major)
+    + [at(100, :start(:main))]
+    + press_all(1000, c_over_e)
+  events = band.hear(inputs, 4000)
+  expect score(events, :bass) == "100+36 1040-36 1040+40 2100-40 2100+43 3100-43 3100+52"
+  expect score(events, :harmony) == "100+52 100+55 100+60 100+64"
+  expect band.chord == Chord { root: 0, quality: :major } and band.slash_chord?.bass_note == 4
+  expect chords_heard(inputs, :on_bass) == "40:C 1040:C/E"
+}
+
+test "a bass note is spelled as a root is, and follows the chord's name" {
+  expect chords_heard(press_all(0, [42, 45, 50]), :on_bass) == "40:D/F#"
+  expect chords_heard(press_all(0, [44, 47, 50, 52]), :on_bass) == "40:E7/Ab"
+  expect chords_heard(press_all(0, [45, 48, 52, 55]), :on_bass) == "40:Am7"
+}
+
+test "the bass note is each reading's lowest key, and stays if the keys aren't a chord" {
+  both = press_all(0, [40]) + press_all(0, c_major)
+  expect chords_heard(both + release_all(20, [40]), :on_bass) == "40:C/E 160:C"
+  expect chords_heard(both + release_all(500, [40]), :on_bass) == "40:C/E 620:C"
+  expect chords_heard(both + press_all(500, [37]), :on_bass) == "40:C/E"
+}
+
+test "a change of fingering leaves the bass note until the next reading" {
+  (first, second, expected) = each(
+    (Fingering.on_bass, Fingering.full, "40:C/E 1040:C"),
+    (Fingering.full, Fingering.on_bass, "40:C 1040:C/E"),
+  )
+  inputs = press_all(0, c_over_e)
+    + [at(500, :set_fingering(second))]
+    + release_all(600, c_over_e)
+    + press_all(1000, c_over_e)
+  expect chords_heard(inputs, first) == expected
+}
+
+test "a new bass note doesn't disturb a bass that's on the fifth" {
+  var band = band_in_c()
+  events = band.hear([at(800, :set_fingering(:on_bass))] + press_all(800, c_over_e), 1301)
+  expect score(events, :bass) == "700-36 700+31 1300-31 1300+40"
+}
+
+test "a new bass note doesn't bring back a harmony note that has lost its voice" {
+  var band = duo_in_c(5, press_all(750, [72]) + release_all(760, [72]))
+  expect score(band.notes(), :harmony).ends_with("750-52")
+  events = band.hear([at(800, :set_fingering(:on_bass))] + press_all(800, c_over_e), 900)
+  expect score(events, :bass) == "840-36 840+40" and score(events, :harmony) == ""
 }

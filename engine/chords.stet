@@ -33,6 +33,22 @@ Chord is Shown {
   fn text(self) -> Text { "{note_names[@root]}{@quality.suffix}" }
 }
 
+// A chord and the note that the bass plays under it. It's shown as "C/E", or as "C" over its root.
+pub type SlashChord { pub readonly chord: Chord, pub readonly bass_note: PitchClass }
+  claim is_in_chord(@bass_note, @chord)
+
+SlashChord is Shown {
+  fn text(self) -> Text {
+    if @bass_note == @chord.root { "{@chord}" } else { "{@chord}/{note_names[@bass_note]}" }
+  }
+}
+
+pub fn with_bass(chord: Chord, bass_note: PitchClass) -> SlashChord {
+  proved require chord.notes() & bit_of(bass_note) != 0
+
+  SlashChord { chord, bass_note }
+}
+
 pub fn Chord.notes(self) -> NoteMask {
   bit_of(@root)
     | bit_of(@root + @quality.third)

@@ -1,6 +1,6 @@
 // Follows the keys under the left hand, and waits for them to settle before it reads a chord.
 
-import ./chords { Chord, NoteMask, bit_of }
+import ./chords { Chord, NoteMask, SlashChord, bit_of }
 import ./easy
 import ./notes { Frame, Key, Rate }
 
@@ -10,6 +10,8 @@ pub type Fingering =
   | full
   // One or two keys can make a chord too.
   | easy
+  // As in full, but the lowest key chooses the bass note.
+  | on_bass
 
 // The fingers of one chord land within this long of each other.
 const press_wait_ms = 40
@@ -101,7 +103,7 @@ pub fn Hand.readings_left(self) -> Size {
 }
 
 // Ends the wait, and returns the chord that the keys make, if any.
-pub fn Hand.settle(edit self, at: Frame) -> Chord? {
+pub fn Hand.settle(edit self, at: Frame) -> SlashChord? {
   claim result == (old self).chord()
   claim if (old self).has_no_chord() { @has_no_chord() }
   claim if @settles_at() is none and @chord() is not none { @chord() == result }
@@ -136,7 +138,7 @@ pub spec fn Hand.rested_until(self, until: Frame) -> Hand {
 }
 
 // The last chord that those readings find.
-pub spec fn Hand.chord_read_before(self, until: Frame) -> Chord? {
+pub spec fn Hand.chord_read_before(self, until: Frame) -> SlashChord? {
   decreases @readings_left()
   claim if @has_no_chord() { result is none }
 
@@ -153,9 +155,9 @@ pub spec fn Hand.has_no_chord(self) -> Bool {
 }
 
 // A quick stab counts as a chord even though its keys are already up.
-pub fn Hand.chord(self) -> Chord? {
+pub fn Hand.chord(self) -> SlashChord? {
   // A handful is judged whole. A chord has every key that's down, or went down during this wait.
-  claim if result is some(chord) {
+  claim if result?.chord is some(chord) {
     every key: Key {
       if @is_down(key) or @was_struck(key) {
         fingered_notes(chord, @fingering is :easy) & bit_of(key) != 0
@@ -163,7 +165,10 @@ pub fn Hand.chord(self) -> Chord? {
     }
   }
 
-  chord_of(@held_or_struck(), @allows_easy_chord())
+  keys = @held_or_struck()
+  chord = try chord_of(keys, @allows_easy_chord())
+  bass_note = if @fingering is :on_bass { (try lowest_key(keys)) % 12 } else { chord.root }
+  chords.with_bass(chord, bass_note)
 }
 
 // Any lone key is an easy chord, so what a lifting hand leaves behind mustn't be taken for one.

@@ -1,7 +1,7 @@
 // Plays the bass or the harmony, one stroke at a time. It remembers the stroke's tones and not its
 // keys, so that it can move to a new chord in the middle of one.
 
-import ./chords { Chord, is_in_chord }
+import ./chords { SlashChord, is_in_chord }
 import ./notes { Frame, Key, Note, Part, Velocity }
 import ./style { Count, Stroke, tone_count }
 import ./voices { Voices }
@@ -56,11 +56,11 @@ pub fn Player.begin(
 }
 
 // Starts each of the stroke's notes that isn't already sounding.
-pub fn Player.sound(self, edit voices: Voices, at: Frame, chord: Chord) {
+pub fn Player.sound(self, edit voices: Voices, at: Frame, slash: SlashChord) {
   claim voices.follows(old voices) and voices.keeps_melody(old voices)
   claim every voice, slot in voices.playing {
     if slot is some(note) and slot != old voices.playing[voice] {
-      note.part == @role.part() and is_in_chord(note.key, chord)
+      note.part == @role.part() and is_in_chord(note.key, slash.chord)
     }
   }
 
@@ -75,7 +75,7 @@ pub fn Player.sound(self, edit voices: Voices, at: Frame, chord: Chord) {
 
   part = @role.part()
   for tone in 0..tone_count {
-    key = @key(chord, tone) else continue
+    key = @key(slash, tone) else continue
     if not voices.is_playing(part, key) {
       voices.start(at, Note { part, key, velocity: @velocity })
     }
@@ -83,10 +83,10 @@ pub fn Player.sound(self, edit voices: Voices, at: Frame, chord: Chord) {
 }
 
 // Stops the notes that the stroke doesn't have in a new chord. Those that it has are held.
-pub fn Player.let_go(self, edit voices: Voices, at: Frame, chord: Chord) {
+pub fn Player.let_go(self, edit voices: Voices, at: Frame, slash: SlashChord) {
   claim voices.follows(old voices) and voices.keeps_melody(old voices)
   claim every voice, slot in old voices.playing {
-    if slot is some(note) and note.part == @role.part() and not @has_key(chord, note.key) {
+    if slot is some(note) and note.part == @role.part() and not @has_key(slash, note.key) {
       voices.playing[voice] is none
     } else {
       voices.keeps(old voices, voice)
@@ -94,29 +94,29 @@ pub fn Player.let_go(self, edit voices: Voices, at: Frame, chord: Chord) {
   }
 
   part = @role.part()
-  voices.stop_where(at, note => note.part == part and not @has_key(chord, note.key))
+  voices.stop_where(at, note => note.part == part and not @has_key(slash, note.key))
 }
 
 // Plays what's left of the stroke in a new chord.
-pub fn Player.bend(self, edit voices: Voices, at: Frame, chord: Chord) {
+pub fn Player.bend(self, edit voices: Voices, at: Frame, slash: SlashChord) {
   // A note that would end on the very next tick is only heard as a click.
-  if @ticks_left > 1 { @sound(edit voices, at, chord) }
+  if @ticks_left > 1 { @sound(edit voices, at, slash) }
 }
 
 // Returns none for a tone that isn't in the stroke.
-fn Player.key(self, chord: Chord, tone: Tone) -> Key? {
-  claim if result is some(key) { is_in_chord(key, chord) }
+fn Player.key(self, slash: SlashChord, tone: Tone) -> Key? {
+  claim if result is some(key) { is_in_chord(key, slash.chord) }
 
   if (@tones >> tone) & 1 == 0 { return none }
-  if @role is :bass { bass_key(chord, tone) } else { harmony_key(chord, tone) }
+  if @role is :bass { bass_key(slash, tone) } else { harmony_key(slash.chord, tone) }
 }
 
 // Whether the stroke has this key when it's played in this chord.
-pub fn Player.has_key(self, chord: Chord, key: Key) -> Bool {
-  claim if result { is_in_chord(key, chord) }
+pub fn Player.has_key(self, slash: SlashChord, key: Key) -> Bool {
+  claim if result { is_in_chord(key, slash.chord) }
 
   for tone in 0..tone_count {
-    if @key(chord, tone) == key { return true }
+    if @key(slash, tone) == key { return true }
   }
 
   false

@@ -4,7 +4,7 @@ part of backingband
 
 // Whether each bass or harmony note that its stroke also has in this chord has been left alone.
 // The bass may have taken a harmony note's voice, if the harmony had none to spare.
-spec fn Band.holds_shared_notes(self, before: Band, chord: Chord) -> Bool {
+spec fn Band.holds_shared_notes(self, before: Band, chord: SlashChord) -> Bool {
   every voice, slot in before.voices.playing {
     if slot is some(note) and not @voices.keeps(before.voices, voice) {
       match note.part {

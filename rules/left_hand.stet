@@ -4,7 +4,7 @@
 part of backingband
 
 // The last chord that's recognized before `until`. It's none if no reading of the keys is a chord.
-spec fn chord_played(hand: Hand, split: Key, inputs: [TimedInput], until: Frame) -> Chord? {
+spec fn chord_played(hand: Hand, split: Key, inputs: [TimedInput], until: Frame) -> SlashChord? {
   since_last = hand_after(hand, split, inputs).chord_read_before(until)
   last = inputs.last() else return since_last
   since_last else chord_played(hand, split, inputs[..inputs.size - 1], last.at)

@@ -111,15 +111,16 @@ fn easy_chord_of(keys: [Int]) -> PlainChord? {
   none
 }
 
-fn keys_for(part: Part, symbol: u8, chord: PlainChord) -> List<Int> {
+fn keys_for(part: Part, symbol: u8, chord: PlainChord, bass_note: Int) -> List<Int> {
   if part == :harmony {
     rising = List.filled_by(36, up => 52 + up).filter(key => chord.has(key))
     return if symbol == 'x' { copy rising[..4] } else { [rising[symbol - '1']] }
   }
 
-  root = 33 + (chord.root + 3) % 12
+  note = if symbol is '1' | '8' { bass_note } else { chord.root }
+  base = 33 + (note + 3) % 12
   [
-    root + match symbol {
+    base + match symbol {
       'v' => chord.intervals[1] - 12
       '1' => 0
       '3' => chord.intervals[0]
@@ -142,6 +143,7 @@ type Model {
   grip: List<Int> = [],
   reading_at: Int? = none,
   chord: PlainChord? = none,
+  bass_note: Int = 0,
   taps: List<Int> = [],
   tempo: Int = 0,
   // The next tick's time, in frames multiplied by the ticks in a minute.
@@ -280,10 +282,12 @@ fn Model.read_hand(edit self, at: Int) {
 
   chord = found else return
   if @transport is :waiting_for_chord(section) { @start(at, section) }
-  if @chord == chord { return }
-  @chord = chord
-  for stroke in copy @strokes {
-    keys = keys_for(stroke.part, stroke.symbol, chord)
+  bass_note = if @fingering == :on_bass { handful.sorted()[0] % 12 } else { chord.root }
+  moved =
+    @strokes.filter(stroke => @chord != chord or (stroke.part == :bass and @bass_note != bass_note))
+  (@chord, @bass_note) = (chord, bass_note)
+  for stroke in moved {
+    keys = keys_for(stroke.part, stroke.symbol, chord, bass_note)
     @stop_notes(at, ringing => ringing.note.part == stroke.part and not keys.has(ringing.note.key))
     if stroke.last_tick > @ticks + 1 { @sound(at, stroke) }
   }
@@ -291,7 +295,7 @@ fn Model.read_hand(edit self, at: Int) {
 
 fn Model.sound(edit self, at: Int, stroke: Stroke) {
   chord = @chord else return
-  for key in keys_for(stroke.part, stroke.symbol, chord) {
+  for key in keys_for(stroke.part, stroke.symbol, chord, @bass_note) {
     if @ringing.any(other => other.note.part == stroke.part and other.note.key == key) { continue }
     @start_note(at, Note { part: stroke.part, key, velocity: stroke.velocity }, stroke.last_tick)
   }
@@ -389,6 +393,8 @@ fn compare_with_model(take band_styles: List<Style>, sheets: [Sheet], seed: u64)
     expect band.tempo() == model.tempo
     expect band.chord.map(chord => "{chord.root} {chord.quality.suffix}")
       == model.chord.map(chord => "{chord.root} {chord.suffix}")
+    expect band.slash_chord?.bass_note == model.chord.map(_ => model.bass_note)
+    expect band.fingering() == model.fingering
     model.events.clear()
   }
 }
