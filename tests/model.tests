@@ -3,12 +3,14 @@
 // the engine's code. It never runs out of voices, and with 32, nor does the band in these tests.
 
 import backingband {
-  Band, Fingering, Input, Note, NoteEvent, Options, Part, Position, Section, Style, Transport,
-  compile_style,
+  Band, Fingering, Input, Note, NoteEvent, Options, Part, Position, Section, Style, TimedInput,
+  Transport, compile_style,
 }
 import random
 import ../styles
-import ./performances { between, each_keyboard, length, part_of, performance }
+import ./performances {
+  between, each_keyboard, left_hand_performance, length, part_of, performance,
+}
 
 const pop: Str = embed "../styles/pop.txt"
 const waltz: Str = embed "../styles/waltz.txt"
@@ -371,7 +373,12 @@ fn Model.play_step(edit self, at: Int, place: Position, has_crash: Bool) {
 
 fn compare_with_model(take band_styles: List<Style>, sheets: [Sheet], seed: u64) {
   options = each_keyboard(seed)
-  inputs = performance(seed, options)
+  inputs = if each(true, false) {
+    performance(seed, options)
+  } else {
+    left_hand_performance(seed, options)
+  }
+
   var band = Band.new(band_styles, options)
   var model = Model { options, sheets, fingering: options.fingering }
   model.tempo = model.setting("tempo")
@@ -401,6 +408,21 @@ fn compare_with_model(take band_styles: List<Style>, sheets: [Sheet], seed: u64)
 
 test "each note starts and stops on the frame that a plain model gives it" (seed: u64) {
   compare_with_model(styles.all(), [pop, waltz, shuffle, bossa].map(read_sheet), seed)
+}
+
+test "up to four keys make the model's chord in each fingering, even at the keyboard's ends" {
+  (fingering, lowest) = (each(Fingering.all), each(0, 41, 109))
+  var band = Band.new([styles.waltz()], Options { rate: 1000, split: 127, fingering })
+  for handful in 1..1 << 18 {
+    if u32(handful).count_ones() > 4 { continue }
+    keys = List.filled_by(18, up => lowest + up).filter(key => (handful >> (key - lowest)) & 1 == 1)
+    expected = chord_of(keys) else if fingering == :easy { easy_chord_of(keys) } else { none }
+
+    var tried = copy band
+    tried.play(keys.map(key => TimedInput { at: 0, input: :press(key, 80) }), 41)
+    expect tried.chord.map(chord => "{chord.root} {chord.quality.suffix}")
+      == expected.map(chord => "{chord.root} {chord.suffix}")
+  }
 }
 
 // A row of notes, each of which is held for a drawn share of its steps, even across barlines.

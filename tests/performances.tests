@@ -1,17 +1,29 @@
 // Makes long, random performances for the other tests, and plays them as a caller would.
 
-import backingband { Band, Input, Key, Note, NoteEvent, Options, Part, TimedInput, VoiceCount }
+import backingband {
+  Band, Fingering, Input, Key, Note, NoteEvent, Options, Part, TimedInput, VoiceCount,
+}
 import random
 import ../styles
 
-// A test runs once in milliseconds with the split at middle C, and once with any rate and split.
+// A test runs once in milliseconds with the split at middle C, and once with any rate, split and
+// first fingering.
 pub fn each_keyboard(seed: u64, voices: VoiceCount = 32) -> Options {
   var rng = random.new(~seed)
   rates = [1001, 8000, 22_050, 44_100, 48_000, 1_000_000, rng.between(1000, 1_000_000)]
   each(
     Options { rate: 1000, voices },
-    Options { rate: rates[rng.below(rates.size)], voices, split: rng.below(128) },
+    Options {
+      rate: rates[rng.below(rates.size)],
+      voices,
+      split: rng.below(128),
+      fingering: any_fingering(edit rng),
+    },
   )
+}
+
+pub fn any_fingering(edit rng: random.Rng) -> Fingering {
+  Fingering.all[rng.below(Fingering.all.size)]
 }
 
 // Every performance lasts twenty seconds.
@@ -34,7 +46,7 @@ pub fn performance(seed: u64, options: Options) -> List<TimedInput> {
 
 // Handfuls are well below the split, and single keys are on both sides of it.
 fn gesture(edit rng: random.Rng, edit held: List<Int>, split: Int) -> List<Input> {
-  match rng.below(40) {
+  match rng.below(42) {
     0..=9 => {
       lifted = releases(held)
       root = rng.between(split - 24, split - 13)
@@ -51,8 +63,35 @@ fn gesture(edit rng: random.Rng, edit held: List<Int>, split: Int) -> List<Input
     36 => [:start(:intro)]
     37 => [:start_on_chord(:main)]
     38 => [:ending]
+    39..=40 => [:set_fingering(any_fingering(edit rng))]
     else => [if rng.chance(0.5) { :stop } else { :fill }]
   }
+}
+
+// A few fingers land and lift one at a time, so grips overlap and keys are brushed. The times are
+// on a grid of 20 ms, so that many fall on the very frame that a wait ends.
+pub fn left_hand_performance(seed: u64, options: Options) -> List<TimedInput> {
+  var rng = random.new(seed), held = List<Int>(), at = 0
+  var inputs: List<TimedInput> = [TimedInput { at, input: :start_on_chord(:main) }]
+  while at < length(options) {
+    for input in finger_move(edit rng, edit held, options.split) {
+      inputs.push(TimedInput { at, input })
+    }
+
+    if rng.chance(0.6) { at += rng.between(1, 9) * options.rate * 20 / 1000 }
+  }
+
+  inputs
+}
+
+fn finger_move(edit rng: random.Rng, edit held: List<Int>, split: Int) -> List<Input> {
+  if rng.chance(0.08) { return [:set_fingering(any_fingering(edit rng))] }
+  if rng.chance(0.02) { return [:all_off, :start_on_chord(:main)] }
+  if rng.below(4) < held.size { return releases([held.remove(rng.below(held.size))]) }
+
+  key = rng.between(split - 14, split - 1)
+  held.push(key)
+  presses([key], 80)
 }
 
 // These two leave out keys that are off the end of the keyboard.

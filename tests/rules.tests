@@ -1,11 +1,15 @@
 // Tries the rules in NOTES.md on long, random performances, seeing only what a caller would.
 
 import backingband {
-  Style, compile_style, Band, Chord, Input, Note, NoteEvent, Options, Part, TimedInput, VoiceCount,
+  Style, compile_style, Band, Chord, Fingering, Input, Note, NoteEvent, Options, Part, TimedInput,
+  VoiceCount,
 }
 import random
 import ../styles
-import ./performances { between, each_keyboard, length, part_of, perform, performance }
+import ./performances {
+  any_fingering, between, each_keyboard, left_hand_performance, length, part_of, perform,
+  performance,
+}
 
 fn new_band(options: Options) -> Band { Band.new(styles.all(), options) }
 
@@ -101,10 +105,12 @@ test "a handful that isn't a chord changes no note, whatever was played before" 
     at = second * options.rate
     band.play(between(inputs, band.now, at), at)
 
-    // The left hand lifts, and the band is restarted so that it can't end during the fumble.
+    // The left hand lifts, and the band is restarted so that it can't end during the fumble. The
+    // fingering isn't easy, since there a part of a fumble is a chord.
     lift = List.filled_by(options.split, key => Input.release(key))
     restart: List<Input> = [
       :stop,
+      :set_fingering(if second % 3 == 0 { :on_bass } else { :full }),
       if second % 4 == 0 { :start_on_chord(:main) } else { :start(:main) },
     ]
     var untouched = copy band
@@ -115,6 +121,7 @@ test "a handful that isn't a chord changes no note, whatever was played before" 
     fumbled.play(fumble(seed +% u64(second), options, fumbled.now), until)
     untouched.play([], until)
     expect fumbled.chord == chord and fumbled.transport() == untouched.transport()
+    expect fumbled.slash_chord == untouched.slash_chord
     expect fumbled.notes() == untouched.notes()
   }
 }
@@ -138,7 +145,7 @@ fn slap(edit rng: random.Rng, keys: [Int], rate: Int, start: Int) -> List<TimedI
 }
 
 test "a quick handful is taken whole or not at all, however its fingers land and lift" (seed: u64) {
-  options = each_keyboard(seed)
+  options = Options { ..each_keyboard(seed), fingering: each(Fingering.all) }
   var rng = random.new(seed), band = new_band(options)
   var left_hand = List.filled_by(options.split, key => key)
   for _ in 0..50 {
@@ -148,6 +155,44 @@ test "a quick handful is taken whole or not at all, however its fingers land and
     band.play(slap(edit rng, keys, options.rate, band.now), band.now + options.rate)
     expect band.chord == expected
   }
+}
+
+test "letting go of a grip gives no easy chord, whatever else is down" (seed: u64) {
+  options = Options { rate: 1000 }
+  inputs = left_hand_performance(seed, options)
+  var rng = random.new(~seed), band = new_band(options)
+  for second in 1..20 {
+    at = second * options.rate
+    band.play(between(inputs, band.now, at), at)
+
+    grip = List.filled_by(rng.between(1, 4), _ => rng.between(46, 59))
+    var easy = copy band
+    easy.play(grip.map(key => TimedInput { at, input: :press(key, 80) }), at + rng.between(41, 300))
+
+    // A band in full fingering can't find an easy chord, so the two have to agree.
+    var full = copy easy
+    for key in grip {
+      lift = TimedInput { at: easy.now, input: :release(key) }
+      until = easy.now + rng.between(1, 300)
+      easy.play([TimedInput { ..lift, input: :set_fingering(:easy) }, lift], until)
+      full.play([TimedInput { ..lift, input: :set_fingering(:full) }, lift], until)
+      expect easy.slash_chord == full.slash_chord and easy.notes() == full.notes()
+    }
+  }
+}
+
+test "changing the fingering and changing it back changes nothing" (seed: u64, voices: VoiceCount) {
+  options = each_keyboard(seed, voices)
+  inputs =
+    left_hand_performance(seed, options).filter(timed => timed.input is not :set_fingering(_))
+  var rng = random.new(~seed), changed = copy inputs
+  for _ in 0..200 {
+    at = rng.below(length(options))
+    changed.push(TimedInput { at, input: :set_fingering(any_fingering(edit rng)) })
+    changed.push(TimedInput { at, input: :set_fingering(options.fingering) })
+  }
+
+  expect perform(changed.sorted_by(timed => timed.at), options) == perform(inputs, options)
 }
 
 test "fills move no barline, and no note of the bass or harmony" (seed: u64) {
