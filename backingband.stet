@@ -206,7 +206,8 @@ pub fn Band.play(edit self, inputs: [TimedInput], until: Frame) fails PlayError 
     identical(@timekeeper(), keeper.after(without_fills(inputs)).run_until(until))
   }
 
-  // Fills and keys leave the barlines exactly a bar apart, and no tick that's due is left unplayed.
+  // Fills, keys and fingerings leave the barlines exactly a bar apart, and no tick that's due is
+  // left unplayed.
   claim if (old self).is_steady(inputs) { @keeps_barlines(old self) }
   claim if succeeds and @form.is_running() { @clock.next_tick >= until }
 
@@ -335,6 +336,16 @@ fn Band.handle(edit self, at: Frame, input: Input) {
   claim identical(@hand, moved(old @hand, @split, TimedInput { at, input }))
   claim if input is :fill { identical(self, Band { ..old self, form: @form }) }
   claim if input is :fill { @form.is_in_step_with(old @form) }
+
+  // A change of fingering changes nothing else: no note, chord or beat, and no wait for the keys.
+  claim if input is :set_fingering(fingering) {
+    @fingering() == fingering
+      and identical(self, Band { ..old self, hand: @hand })
+      and @hand.settles_at() == (old @hand).settles_at()
+  } else {
+    @fingering() == (old self).fingering()
+  }
+
   claim if input is :all_off { @is_idle() and @is_silent() }
   claim if not touches_keys(input) { @voices.keeps_melody(old @voices) }
   claim if (old @form).plays_on() and not ends_the_song(input) { @form.plays_on() }

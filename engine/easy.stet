@@ -37,6 +37,10 @@ pub spec fn marks(root: PitchClass) -> NoteMask {
 
 // With a note rotated into the lowest bit, the nearest one below it is in the highest that's set.
 fn nearest_below(note: PitchClass, among: NoteMask) -> NoteMask {
+  proved require among != 0
+
+  claim never panics
+
   bit_of(note + 31 - rotate_down(among, note).leading_zeros())
 }
 

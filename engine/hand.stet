@@ -21,8 +21,8 @@ const release_wait_ms = 120
 
 type Wait = idle | after_press(Size) | after_release(Size)
 
-// There's a mask for each octave.
-type Keys = [NoteMask; 11]
+// There's a mask for each octave. The last octave only has eight keys.
+type Keys = [NoteMask; 11] where it[10] < 1 << 8
 
 const no_keys: Keys = [0; 11]
 
@@ -37,6 +37,10 @@ pub type Hand {
   wait: Wait = :idle,
 }
   claim @wait is :after_press(_) or @struck == no_keys
+  // Once the hand has begun to let go of its grip, only a press can give it another.
+  claim every method except [press] {
+    if (old self).has_let_go() { @has_let_go() }
+  }
 
 pub fn Hand.new(rate: Rate, fingering: Fingering) -> Hand { Hand { rate, fingering } }
 
@@ -47,6 +51,20 @@ spec fn has_key(keys: Keys, key: Key) -> Bool { (keys[key / 12] >> (key % 12)) &
 pub spec fn Hand.is_down(self, key: Key) -> Bool { has_key(@held, key) }
 
 spec fn Hand.was_struck(self, key: Key) -> Bool { has_key(@struck, key) }
+
+spec fn Hand.is_in_grip(self, key: Key) -> Bool { has_key(@grip, key) }
+
+// Whether the next reading counts this key.
+spec fn Hand.reads(self, key: Key) -> Bool { @is_down(key) or @was_struck(key) }
+
+// Whether no press is waiting to be read, and the latest grip, if there is one, isn't all down.
+spec fn Hand.has_let_go(self) -> Bool {
+  @wait is not :after_press(_)
+    and (@grip == no_keys or any key: Key { @is_in_grip(key) and not @is_down(key) })
+}
+
+// The chord that these keys would make in full fingering.
+spec fn Hand.full_chord(self) -> Chord? { chord_of(@held_or_struck(), may_be_easy: false) }
 
 pub fn Hand.press(edit self, at: Frame, key: Key) {
   claim every other: Key {
@@ -71,6 +89,7 @@ pub fn Hand.release(edit self, at: Frame, key: Key) {
 
   claim @struck == old @struck
   claim if not (old self).is_down(key) { identical(self, old self) }
+  claim if @is_in_grip(key) and old @wait is not :after_press(_) { @has_let_go() }
 
   if @held[key / 12] & bit_of(key) == 0 { return }
   @held[key / 12] ^= bit_of(key)
@@ -109,7 +128,20 @@ pub fn Hand.settle(edit self, at: Frame) -> SlashChord? {
   claim if @settles_at() is none and @chord() is not none { @chord() == result }
   claim if (old self).settles_at() is not none { @readings_left() < (old self).readings_left() }
 
+  // The keys that went down during this wait and are still down are the new grip, if there are any.
+  spec makes_grip = any key: Key { (old self).was_struck(key) and (old self).is_down(key) }
+  claim if makes_grip {
+    every key: Key {
+      @is_in_grip(key) == ((old self).was_struck(key) and @is_down(key))
+    }
+  } else {
+    @grip == old @grip
+  }
+
   chord = @chord()
+  grip = @held_and_struck()
+  prove (grip != no_keys) == (lowest_key(grip) is not none)
+  if grip != no_keys { @grip = grip }
 
   // If a key was only brushed, the keys that stay down get the last word.
   @wait = if @wait is :after_release(_) or @held_or_struck() == @held {
@@ -118,8 +150,6 @@ pub fn Hand.settle(edit self, at: Frame) -> SlashChord? {
     @release_wait(at)
   }
 
-  grip = @held_and_struck()
-  if grip != no_keys { @grip = grip }
   @struck = no_keys
   chord
 }
@@ -156,12 +186,29 @@ pub spec fn Hand.has_no_chord(self) -> Bool {
 
 // A quick stab counts as a chord even though its keys are already up.
 pub fn Hand.chord(self) -> SlashChord? {
-  // A handful is judged whole. A chord has every key that's down, or went down during this wait.
+  // A handful is judged whole. A chord has every key that's down, or went down during this wait,
+  // apart from those that mark an easy chord's quality.
   claim if result?.chord is some(chord) {
     every key: Key {
-      if @is_down(key) or @was_struck(key) {
+      if @reads(key) {
         fingered_notes(chord, @fingering is :easy) & bit_of(key) != 0
       }
+    }
+  }
+
+  // A full chord is the same in every fingering, and letting go of a grip gives no other kind.
+  claim if @full_chord() is not none or @fingering is not :easy or @has_let_go() {
+    result?.chord == @full_chord()
+  }
+
+  // The bass note is the lowest key's in on-bass fingering, and otherwise the root.
+  claim if result is some(slash) and @fingering is not :on_bass {
+    slash.bass_note == slash.chord.root
+  }
+
+  claim if result is some(slash) and @fingering is :on_bass {
+    any key: Key {
+      @reads(key) and key % 12 == slash.bass_note and every lower in 0..key { not @reads(lower) }
     }
   }
 
@@ -195,6 +242,7 @@ fn Hand.held_or_struck(self) -> Keys {
 
 fn Hand.held_and_struck(self) -> Keys {
   claim every octave in 0..result.size { result[octave] == @held[octave] & @struck[octave] }
+  claim every key: Key { has_key(result, key) == (@is_down(key) and @was_struck(key)) }
 
   var keys = @held
   for octave in 0..keys.size { keys[octave] &= @struck[octave] }
@@ -235,6 +283,11 @@ fn notes_of(keys: Keys) -> NoteMask {
 }
 
 fn lowest_key(keys: Keys) -> Key? {
+  claim (result is none) == (keys == no_keys)
+  claim if result is some(key) {
+    has_key(keys, key) and every lower in 0..key { not has_key(keys, lower) }
+  }
+
   octave = try keys.find_where(mask => mask != 0)
   12 * octave + keys[octave].trailing_zeros()
 }
