@@ -234,6 +234,7 @@ spec fn fingered_notes(chord: Chord, may_be_easy: Bool) -> NoteMask {
 
 fn Hand.held_or_struck(self) -> Keys {
   claim every octave in 0..result.size { result[octave] == @held[octave] | @struck[octave] }
+  claim every key: Key { has_key(result, key) == @reads(key) }
 
   var keys = @held
   for octave in 0..keys.size { keys[octave] |= @struck[octave] }
@@ -273,12 +274,7 @@ fn notes_of(keys: Keys) -> NoteMask {
   claim every octave in keys { octave & ~result == 0 }
 
   var all_octaves: NoteMask = 0
-  for at, octave in keys {
-    invariant every done in 0..at { keys[done] & ~all_octaves == 0 }
-
-    all_octaves |= octave
-  }
-
+  for octave in keys { all_octaves |= octave }
   all_octaves
 }
 
