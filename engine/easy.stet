@@ -41,7 +41,8 @@ fn nearest_below(note: PitchClass, among: NoteMask) -> NoteMask {
 
   claim never panics
 
-  bit_of(note + 31 - rotate_down(among, note).leading_zeros())
+  semitones_up = 31 - rotate_down(among, note).leading_zeros()
+  bit_of((note + semitones_up).floor_mod(12))
 }
 
 // The root is the rightmost bit.

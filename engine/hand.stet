@@ -237,7 +237,12 @@ fn Hand.held_or_struck(self) -> Keys {
   claim every key: Key { has_key(result, key) == @reads(key) }
 
   var keys = @held
-  for octave in 0..keys.size { keys[octave] |= @struck[octave] }
+  for octave in 0..keys.size {
+    invariant keys[10] < 1 << 8  // This saves a guard at run time.
+
+    keys[octave] |= @struck[octave]
+  }
+
   keys
 }
 
@@ -246,7 +251,12 @@ fn Hand.held_and_struck(self) -> Keys {
   claim every key: Key { has_key(result, key) == (@is_down(key) and @was_struck(key)) }
 
   var keys = @held
-  for octave in 0..keys.size { keys[octave] &= @struck[octave] }
+  for octave in 0..keys.size {
+    invariant keys[10] < 1 << 8  // This saves a guard at run time.
+
+    keys[octave] &= @struck[octave]
+  }
+
   keys
 }
 
