@@ -1,7 +1,8 @@
 # Notes
 
 ## Open questions
-None.
+- Should a melody note that's held move when the transpose changes? The ticket only says that of the band. For now it keeps its pitch, and its key's release stops it.
+- After a change of transpose, two held keys can ask for the same pitch, and a MIDI instrument couldn't tell the two apart. For now the note is stopped and started again, and belongs to the newer key, so releasing the older one does nothing. Should it sound until both are up?
 
 ## What must always hold
 1. Every note that starts is stopped exactly once, even across chord and style changes.
@@ -9,11 +10,13 @@ None.
 3. A fill never shifts the barline.
 4. The band never takes a voice from my melody.
 5. No more notes sound at once than there are voices.
-6. The bass and harmony play the chord that I gave them.
+6. The bass and harmony play the chord that I fingered, moved by the transpose.
 7. A style that's cut short or malformed is refused, and never crashes the keyboard.
 8. Keys that make a chord in full fingering make the same chord in every fingering, and the bass note is always one of its notes.
 9. Letting go of my latest grip, however unevenly, never gives a new easy chord.
 10. Changing the fingering never itself starts or stops a note, changes the chord, or moves the beat.
+11. Transposing never changes the chord that's shown, a drum's key, or the beat.
+12. A band whose transpose stays at 0 plays exactly as it did before there was a transpose.
 
 ## Other rules
 - A chord is read 40 ms after the last key goes down, and counts keys that have already come up again. If any have, the keys that are still down are read again once they've stayed as they are for 120 ms.
@@ -26,8 +29,10 @@ None.
 - The chord and its bass note stay when the hand lifts, and when the band stops. Until the first one, only the drums play.
 - When the chord changes, bass and harmony notes move to it at once, and a key that the stroke has in both chords is held. One that's within a 24th of a beat of its end is just stopped.
 - When only the bass note changes, the bass moves in the same way. The harmony is left alone, so a note of it that has lost its voice doesn't come back then.
+- A change of transpose moves the bass and harmony as a change of chord does. One of a whole octave or two, or to the same value, leaves them alone, so a note that has lost its voice doesn't come back then.
+- Setting the transpose doesn't read the keys again, or start a band that's waiting for a chord. Stopping, all-off, and choosing a style or a fingering keep it.
 - When voices run out, the melody outranks the bass, then the drums, then the harmony. A note takes the oldest voice of the lowest part that doesn't outrank it, and otherwise isn't played. But the bass and the harmony never take their own voices, and nor do drums that are struck together.
-- A key that's pressed again while it's sounding is stopped and started again. But a left-hand key that's still sounding from when the band was stopped just sounds on until it's released. Releasing a key that isn't down does nothing.
+- A key that's pressed again while it's sounding is stopped, and started again at the transpose then in force, if that leaves it within 0 to 127. But a left-hand key that's still sounding from when the band was stopped just sounds on until it's released. Releasing a key that isn't down does nothing.
 - A start is ignored while the band is playing, even in its ending.
 - Asking for the ending cuts an intro short at its next barline, and cancels a wait for a chord.
 - A fill only plays in the main pattern. One that's asked for in a bar's last beat takes the whole next bar. The bar after a fill, and the main pattern's first bar after the intro, open with a crash.
