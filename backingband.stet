@@ -25,6 +25,7 @@ pub type Rate = notes.Rate
 pub type Key = notes.Key
 pub type Velocity = notes.Velocity
 pub type PitchClass = notes.PitchClass
+pub type Transpose = notes.Transpose
 pub type Part = notes.Part
 pub type Note = notes.Note
 pub type Voice = notes.Voice
@@ -77,6 +78,8 @@ pub type Input =
   | select_style(Size)
   // Applies from the next reading of the left hand's keys, and doesn't cause one.
   | set_fingering(Fingering)
+  // Gives the new value, and not a step. A melody note that's held keeps its pitch.
+  | set_transpose(Transpose)
 
 pub data TimedInput { at: Frame, input: Input }
 
@@ -86,6 +89,7 @@ pub data Options {
   // Keys below this one choose the chord, and the rest play the melody.
   split: Key = 60,
   fingering: Fingering = :full,
+  transpose: Transpose = 0,
 }
 
 // Why a call of `play` was refused. The number is a position in its list of inputs.
@@ -108,6 +112,10 @@ pub type Band {
   pub readonly chord: Chord? = none,
   // The same chord, with its bass note.
   pub readonly slash_chord: SlashChord? = none,
+  pub readonly transpose: Transpose,
+  // For each pitch that the melody is sounding, the key that was pressed for it. The transpose may
+  // have changed since.
+  pressed_for: [Key; 128] = [0; 128],
   split: Key,
   hand: Hand,
   taps: Taps,
@@ -150,6 +158,7 @@ pub fn Band.new(take styles: List<Style>, options: Options = Options {}) -> Band
   claim result.split == options.split and result.clock.rate == options.rate
 
   Band {
+    transpose: options.transpose,
     split: options.split,
     hand: Hand.new(options.rate, options.fingering),
     taps: Taps.new(options.rate),
@@ -373,7 +382,7 @@ fn Band.handle(edit self, at: Frame, input: Input) {
     :press(key, velocity) => @press(at, key, velocity)
     :release(key) => {
       @hand.release(at, key)
-      @voices.stop(at, :melody, key)
+      @stop_key(at, key)
     }
     :start(section) => if not @form.is_running() { @start(at, section) }
     :start_on_chord(section) => if not @form.is_running() { @form.wait_for_chord(section) }
@@ -392,6 +401,7 @@ fn Band.handle(edit self, at: Frame, input: Input) {
       if @form.transport is not :playing(_) { @clock.set_tempo(@form.styles[index].tempo()) }
     }
     :set_fingering(fingering) => @hand.set_fingering(fingering)
+    :set_transpose(transpose) => @transpose = transpose
   }
 }
 
@@ -403,9 +413,17 @@ fn Band.press(edit self, at: Frame, key: Key, velocity: Velocity) {
   if key < @split { @hand.press(at, key) }
 
   // With the band stopped, the left hand is heard too, as on a piano.
-  if key >= @split or @form.transport is :stopped {
-    @voices.start(at, Note { part: :melody, key, velocity })
-  }
+  if key < @split and @form.transport is not :stopped { return }
+
+  @stop_key(at, key)
+  pitch = Key.of(key + @transpose) else return
+  @voices.start(at, Note { part: :melody, key: pitch, velocity })
+  @pressed_for[pitch] = key
+}
+
+// Stops the melody note that a key started, if it's still sounding and still that key's.
+fn Band.stop_key(edit self, at: Frame, key: Key) {
+  @voices.stop_where(at, note => note.part is :melody and @pressed_for[note.key] == key)
 }
 
 fn Band.start(edit self, at: Frame, section: Section) {

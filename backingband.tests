@@ -316,8 +316,9 @@ test "the waits, the beat and the taps take the same time at an audio rate" {
   expect band.tempo() == 120
 }
 
-test "the defaults are 44,100 frames a second, 16 voices, middle C and full fingering" {
-  expect Options {} == Options { rate: 44_100, voices: 16, split: 60, fingering: :full }
+test "the defaults are 44,100 frames a second, 16 voices, middle C, full and no transpose" {
+  expect Options {}
+    == Options { rate: 44_100, voices: 16, split: 60, fingering: :full, transpose: 0 }
 }
 
 test "a held melody note sounds on while the left hand changes chord, even with one voice" {
@@ -494,4 +495,113 @@ test "a new bass note doesn't bring back a harmony note that has lost its voice"
   expect score(band.notes(), :harmony).ends_with("750-52")
   events = band.hear([at(800, :set_fingering(:on_bass))] + press_all(800, c_over_e), 900)
   expect score(events, :bass) == "840-36 840+40" and score(events, :harmony) == ""
+}
+
+// A beat of this style lasts 1,000.
+const slow_song = """
+  tempo 60
+  beats 4
+  steps 1
+  intro
+  rim     x...
+  main
+  kick    x...
+  bass    1-58
+  harmony x---
+  fill
+  snare   xxxx
+  ending
+  crash   x...
+  """
+
+fn transposed_band(
+  transpose: Transpose,
+  fingering: Fingering = :full,
+  voices: VoiceCount = 16,
+) -> Band {
+  Band.new([Style.decode(compile_style(slow_song))], Options {
+    rate: 1000,
+    voices,
+    fingering,
+    transpose,
+  })
+}
+
+fn hold(key: Key, from: Frame, until: Frame) -> List<TimedInput> {
+  [at(from, :press(key, 90)), at(until, :release(key))]
+}
+
+test "the transpose moves the melody, and a left hand that's heard" {
+  var band = transposed_band(2)
+  inputs =
+    hold(60, 0, 100) + [at(200, :set_transpose(-3))] + hold(60, 300, 400) + hold(48, 500, 600)
+  expect score(band.hear(inputs, 1000), :melody) == "0+62 100-62 300+57 400-57 500+45 600-45"
+}
+
+test "the split and the fingering go by the keys as they're pressed" {
+  var up = transposed_band(5, :easy), down = transposed_band(-5, :easy)
+  expect score(up.hear([at(0, :start(:main))] + press_all(100, [59]), 140), :melody) == ""
+  expect up.slash_chord is none
+  expect score(up.hear([], 141), :melody) == "" and up.slash_chord.map(chord => "{chord}") == "B"
+  expect score(down.hear([at(0, :start(:main))] + press_all(100, [60]), 1000), :melody) == "100+55"
+  expect down.slash_chord is none
+}
+
+test "a note that would fall off the keyboard isn't played, and takes no voice" {
+  (transpose, last_key, pitch, outside) = each((12, 115, 127, 116), (-12, 12, 0, 11))
+  var band = transposed_band(transpose, voices: each(1, 16))
+  expect band.hear(hold(outside, 0, 10), 20).is_empty()
+  expect score(band.hear(press_all(20, [last_key]), 30), :melody) == "20+{pitch}"
+  expect band.hear(hold(outside, 30, 40), 50).is_empty()
+  expect score(band.hear(release_all(50, [last_key]), 60), :melody) == "50-{pitch}"
+}
+
+test "a held note keeps its pitch through a change of transpose, and its own key stops it" {
+  var band = transposed_band(2)
+  inputs = press_all(0, [60]) + [at(10, :set_transpose(each(0, 5)))] + release_all(20, [57, 62])
+  expect score(band.hear(inputs + release_all(30, [60]), 100), :melody) == "0+62 30-62"
+}
+
+test "a key that's pressed again in a new transpose gives up its old note" {
+  (transpose, expected) = each((1, "0+120 20-120 20+121 30-121"), (12, "0+120 20-120"))
+  var band = transposed_band(0)
+  inputs = press_all(0, [120]) + [at(10, :set_transpose(transpose))] + hold(120, 20, 30)
+  expect score(band.hear(inputs, 100), :melody) == expected
+}
+
+test "a pitch that two held keys ask for belongs to the newer" {
+  (first_up, last_up, stop) = each((60, 62, 40), (62, 60, 30))
+  var band = transposed_band(2)
+  inputs = press_all(0, [60])
+    + [at(10, :set_transpose(0))]
+    + press_all(20, [62])
+    + release_all(30, [first_up])
+    + release_all(40, [last_up])
+  expect score(band.hear(inputs, 100), :melody) == "0+62 20-62 20+62 {stop}-62"
+}
+
+test "a left-hand key that isn't heard leaves the melody's note of that pitch alone" {
+  var band = transposed_band(-5)
+  inputs = [at(0, :start(:main)), at(0, :press(60, 90)), at(10, :set_transpose(0))]
+    + hold(55, 20, 30)
+    + release_all(40, [60])
+  expect score(band.hear(inputs, 100), :melody) == "0+55 40-55"
+}
+
+test "setting the transpose doesn't start a band that's waiting, and other buttons keep it" {
+  var band = transposed_band(0)
+  chord = press_all(0, c_major) + if each(true, false) { release_all(50, c_major) } else { [] }
+  band.play(chord + [at(300, :start_on_chord(:main)), at(400, :set_transpose(3))], 900)
+  expect band.transport() == :waiting_for_chord(:main)
+  buttons: List<Input> = [
+    :set_transpose(3),
+    :stop,
+    :all_off,
+    :select_style(0),
+    :set_fingering(:easy),
+  ]
+  for button in buttons {
+    band.play([at(band.now, button)], band.now + 100)
+    expect band.transpose == 3
+  }
 }

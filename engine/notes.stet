@@ -26,6 +26,9 @@ pub type Velocity = Int where 1 <= it <= 127
 // A note's name without its octave, from C = 0 to B = 11.
 pub type PitchClass = Int where 0 <= it < 12
 
+// How many semitones higher than its key a note sounds.
+pub type Transpose = Int where -12 <= it <= 12
+
 // When voices run short, a part may take one from a part whose rank is no higher than its own.
 pub table Part | rank: Int {
   melody       | 3

@@ -58,7 +58,7 @@ spec fn Timekeeper.given(self, timed: TimedInput) -> Timekeeper {
       next.form.select_style(index)
       if @form.transport is not :playing(_) { next.clock.set_tempo(@form.styles[index].tempo()) }
     }
-    :press(_, _) | :release(_) | :set_fingering(_) | :fill => {}
+    :press(_, _) | :release(_) | :set_fingering(_) | :set_transpose(_) | :fill => {}
   }
 
   next

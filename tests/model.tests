@@ -140,6 +140,9 @@ type Model {
   options: Options,
   sheets: List<Sheet>,
   fingering: Fingering,
+  transpose: Int,
+  // Each melody key that's down and has a note, with that note's pitch.
+  pitches: Map<Int, Int> = Map(),
   held: List<Int> = [],
   struck: List<Int> = [],
   grip: List<Int> = [],
@@ -192,6 +195,11 @@ fn Model.stop_notes(edit self, at: Int, is_over: fn(Ringing) -> Bool) {
   @ringing.retain(ringing => not is_over(ringing))
 }
 
+fn Model.lift(edit self, at: Int, key: Int) {
+  pitch = @pitches.swap_remove(key) else return
+  @stop_notes(at, ringing => ringing.note.part == :melody and ringing.note.key == pitch)
+}
+
 fn Model.is_running(self) -> Bool { @transport is :starting(_) | :playing(_) }
 
 fn Model.start(edit self, at: Int, section: Section) {
@@ -217,13 +225,19 @@ fn Model.handle(edit self, at: Int, input: Input) {
       }
 
       if key >= @options.split or @transport == :stopped {
-        @start_note(at, Note { part: :melody, key, velocity }, none)
+        @lift(at, key)
+        pitch = key + @transpose
+        if 0 <= pitch <= 127 {
+          @pitches.retain((_, other) => other != pitch)
+          @pitches[key] = pitch
+          @start_note(at, Note { part: :melody, key: pitch, velocity }, none)
+        }
       }
     }
     :release(key) => {
       if @held.has(key) and @struck.is_empty() { @reading_at = at + @options.rate * 120 / 1000 }
       @held.retain(other => other != key)
-      @stop_notes(at, ringing => ringing.note.part == :melody and ringing.note.key == key)
+      @lift(at, key)
     }
     :start(section) => if not @is_running() { @start(at, section) }
     :start_on_chord(section) => if not @is_running() { @transport = :waiting_for_chord(section) }
@@ -233,9 +247,10 @@ fn Model.handle(edit self, at: Int, input: Input) {
     :all_off => {
       @stop(at)
       @stop_notes(at, _ => true)
-      (@held, @struck, @reading_at) = ([], [], none)
+      (@held, @struck, @reading_at, @pitches) = ([], [], none, Map())
     }
     :set_fingering(fingering) => @fingering = fingering
+    :set_transpose(transpose) => @transpose = transpose
     :tap => @tap(at)
     :set_tempo(tempo) => @set_tempo(tempo)
     :select_style(index) => {
@@ -380,7 +395,7 @@ fn compare_with_model(take band_styles: List<Style>, sheets: [Sheet], seed: u64)
   }
 
   var band = Band.new(band_styles, options)
-  var model = Model { options, sheets, fingering: options.fingering }
+  var model = Model { options, sheets, fingering: options.fingering, transpose: options.transpose }
   model.tempo = model.setting("tempo")
   for block in 1..=100 {
     until = length(options) * block / 100
@@ -401,7 +416,7 @@ fn compare_with_model(take band_styles: List<Style>, sheets: [Sheet], seed: u64)
     expect band.chord.map(chord => "{chord.root} {chord.quality.suffix}")
       == model.chord.map(chord => "{chord.root} {chord.suffix}")
     expect band.slash_chord?.bass_note == model.chord.map(_ => model.bass_note)
-    expect band.fingering() == model.fingering
+    expect band.fingering() == model.fingering and band.transpose == model.transpose
     model.events.clear()
   }
 }
