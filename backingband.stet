@@ -108,7 +108,7 @@ PlayError is Shown {
 pub type Band {
   // The first frame that hasn't been played.
   pub readonly now: Frame = 0,
-  // The last chord that was recognized.
+  // The last chord that was recognized, as it was fingered.
   pub readonly chord: Chord? = none,
   // The same chord, with its bass note.
   pub readonly slash_chord: SlashChord? = none,
@@ -176,6 +176,9 @@ pub fn Band.style(self) -> Size { @form.style }
 pub fn Band.transport(self) -> Transport { @form.transport }
 
 pub fn Band.fingering(self) -> Fingering { @hand.fingering }
+
+// The chord that the bass and harmony play.
+fn Band.sounding_chord(self) -> SlashChord? { @slash_chord?.moved_by(@transpose) }
 
 // Plays the frames from `now` up to but not including `until`, and leaves the result in `notes`.
 // The inputs have to be in order, and inside those frames. A call that fails changes nothing.
@@ -401,7 +404,7 @@ fn Band.handle(edit self, at: Frame, input: Input) {
       if @form.transport is not :playing(_) { @clock.set_tempo(@form.styles[index].tempo()) }
     }
     :set_fingering(fingering) => @hand.set_fingering(fingering)
-    :set_transpose(transpose) => @transpose = transpose
+    :set_transpose(transpose) => @set_transpose(at, transpose)
   }
 }
 
@@ -424,6 +427,13 @@ fn Band.press(edit self, at: Frame, key: Key, velocity: Velocity) {
 // Stops the melody note that a key started, if it's still sounding and still that key's.
 fn Band.stop_key(edit self, at: Frame, key: Key) {
   @voices.stop_where(at, note => note.part is :melody and @pressed_for[note.key] == key)
+}
+
+fn Band.set_transpose(edit self, at: Frame, transpose: Transpose) {
+  before = @sounding_chord()
+  @transpose = transpose
+  slash = @slash_chord else return
+  change_chord(@bass, @harmony, edit @voices, at, before, slash.moved_by(transpose))
 }
 
 fn Band.start(edit self, at: Frame, section: Section) {
@@ -453,6 +463,25 @@ fn silence(
   bass = Player.new(:bass)
   harmony = Player.new(:harmony)
   voices.stop_where(at, note => note.part != :melody)
+}
+
+// Moves the strokes that are under way. Like `silence`, it takes the parts and not the Band.
+fn change_chord(
+  bass: Player,
+  harmony: Player,
+  edit voices: Voices,
+  at: Frame,
+  before: SlashChord?,
+  after: SlashChord,
+) {
+  if before == after { return }
+  moves_harmony = before?.chord != after.chord
+
+  // Old notes end before new ones start, so that the bass takes no voice that it doesn't need.
+  bass.let_go(edit voices, at, after)
+  if moves_harmony { harmony.let_go(edit voices, at, after) }
+  bass.bend(edit voices, at, after)
+  if moves_harmony { harmony.bend(edit voices, at, after) }
 }
 
 // Does everything that falls due before a frame. A chord that settles on a tick is read first.
@@ -506,17 +535,10 @@ fn Band.read_chord(edit self, at: Frame) {
 
   claim @voices.keeps_melody(old @voices)
 
+  before = @sounding_chord()
   slash = @hand.settle(at) else return
-  if @slash_chord != slash {
-    moves_harmony = @chord != slash.chord
-    (@chord, @slash_chord) = (slash.chord, slash)
-
-    // Old notes end before new ones start, so that the bass takes no voice that it doesn't need.
-    @bass.let_go(edit @voices, at, slash)
-    if moves_harmony { @harmony.let_go(edit @voices, at, slash) }
-    @bass.bend(edit @voices, at, slash)
-    if moves_harmony { @harmony.bend(edit @voices, at, slash) }
-  }
+  (@chord, @slash_chord) = (slash.chord, slash)
+  change_chord(@bass, @harmony, edit @voices, at, before, slash.moved_by(@transpose))
 
   if @form.transport is :waiting_for_chord(section) { @start(at, section) }
 }
@@ -565,14 +587,15 @@ fn Band.play_step(edit self, at: Frame, step: Step) {
   claim @has_begun(step)
   claim @voices.keeps_melody(old @voices)
 
+  sounding = @sounding_chord()
   ticks = @form.ticks_per_step()
   is_on_beat = @form.is_on_beat()
   if step.bass is some(stroke) { @bass.begin(edit @voices, at, stroke, ticks, is_on_beat) }
   if step.harmony is some(stroke) { @harmony.begin(edit @voices, at, stroke, ticks, is_on_beat) }
 
-  if step.bass is not none and @slash_chord is some(chord) { @bass.sound(edit @voices, at, chord) }
+  if step.bass is not none and sounding is some(chord) { @bass.sound(edit @voices, at, chord) }
   @drummer.strike(edit @voices, at, step)
-  if step.harmony is not none and @slash_chord is some(chord) {
+  if step.harmony is not none and sounding is some(chord) {
     @harmony.sound(edit @voices, at, chord)
   }
 }

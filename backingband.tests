@@ -542,7 +542,7 @@ test "the split and the fingering go by the keys as they're pressed" {
   var up = transposed_band(5, :easy), down = transposed_band(-5, :easy)
   expect score(up.hear([at(0, :start(:main))] + press_all(100, [59]), 140), :melody) == ""
   expect up.slash_chord is none
-  expect score(up.hear([], 141), :melody) == "" and up.slash_chord.map(chord => "{chord}") == "B"
+  expect score(up.hear([], 141), :melody) == "" and up.shown() == "B"
   expect score(down.hear([at(0, :start(:main))] + press_all(100, [60]), 1000), :melody) == "100+55"
   expect down.slash_chord is none
 }
@@ -604,4 +604,55 @@ test "setting the transpose doesn't start a band that's waiting, and other butto
     band.play([at(band.now, button)], band.now + 100)
     expect band.transpose == 3
   }
+}
+
+// Presses and releases a handful, and then starts the band at 100.
+fn play_handful(keys: [Int]) -> List<TimedInput> {
+  press_all(0, keys) + release_all(50, keys) + [at(100, :start(:main))]
+}
+
+fn Band.shown(self) -> Text { @slash_chord.map(chord => "{chord}") else "" }
+
+test "the band plays the moved chord in its usual ranges, and shows the fingered one" {
+  (transposes, bass, harmony) = each(
+    ([2, -10], "100+38 2100+45 3100+50", "100+54 100+57 100+62 100+66"),
+    ([9, -3], "100+33 2100+40 3100+45", "100+52 100+57 100+61 100+64"),
+    ([12, -12], "100+36 2100+43 3100+48", "100+52 100+55 100+60 100+64"),
+  )
+  var band = transposed_band(each(transposes))
+  events = band.hear(play_handful(c_major), 4000)
+  expect starts(events, :bass) == bass and starts(events, :harmony) == harmony
+  expect starts(events, :drums) == "100+36" and band.shown() == "C"
+}
+
+test "a change of transpose moves the band at once, and holds a shared note" {
+  var band = transposed_band(0)
+  events = band.hear(play_handful(c_major) + [at(1000, :set_transpose(5))], 4100)
+  expect score(events, :bass) == "100+36 1000-36 1000+41 2100-41 2100+48 3100-48 3100+53"
+  expect score(events, :harmony)
+    == "100+52 100+55 100+60 100+64 1000-52 1000-55 1000-64 1000+53 1000+57 1000+65"
+  expect starts(events + band.hear([], 4101), :drums) == "100+36 4100+36" and band.shown() == "C"
+}
+
+test "a change by whole octaves starts and stops no note, even one that has lost its voice" {
+  var moved = transposed_band(each(0, -12), voices: each(5, 16))
+  moved.play(play_handful(c_major) + hold(72, 900, 950), 1000)
+  var untouched = copy moved
+  expect moved.hear([at(1000, :set_transpose(each(0, 12)))], 5000) == untouched.hear([], 5000)
+}
+
+test "a change of transpose on a step's own frame only starts that step's bass note" {
+  var band = transposed_band(0)
+  events = band.hear(play_handful(c_major) + [at(2100, :set_transpose(5))], 2101)
+  expect score(events, :bass) == "100+36 2100-36 2100+48"
+}
+
+test "an easy chord and a bass note are moved too" {
+  var easy = transposed_band(1, :easy), on_bass = transposed_band(2, :on_bass)
+  minor = easy.hear(play_handful([46, 48]), 4000)
+  expect easy.shown() == "Cm" and starts(minor, :bass) == "100+37 2100+44 3100+49"
+  expect starts(minor, :harmony) == "100+52 100+56 100+61 100+64"
+  slash = on_bass.hear(play_handful(c_over_e), 4000)
+  expect on_bass.shown() == "C/E" and starts(slash, :bass) == "100+42 2100+45 3100+54"
+  expect starts(slash, :harmony) == "100+54 100+57 100+62 100+66"
 }

@@ -2,7 +2,7 @@
 // mask transposes it, so one shape for each kind of chord covers all twelve roots and every
 // inversion.
 
-import ./notes { Key, PitchClass }
+import ./notes { Key, PitchClass, Transpose }
 
 pub type NoteMask = u32 where it < 1 << 12
 
@@ -47,6 +47,13 @@ pub fn with_bass(chord: Chord, bass_note: PitchClass) -> SlashChord {
   proved require chord.notes() & bit_of(bass_note) != 0
 
   SlashChord { chord, bass_note }
+}
+
+pub fn SlashChord.moved_by(self, transpose: Transpose) -> SlashChord {
+  SlashChord {
+    chord: Chord { ..@chord, root: (@chord.root + transpose).floor_mod(12) },
+    bass_note: (@bass_note + transpose).floor_mod(12),
+  }
 }
 
 pub fn Chord.notes(self) -> NoteMask {

@@ -113,14 +113,16 @@ fn easy_chord_of(keys: [Int]) -> PlainChord? {
   none
 }
 
-fn keys_for(part: Part, symbol: u8, chord: PlainChord, bass_note: Int) -> List<Int> {
-  if part == :harmony {
-    rising = List.filled_by(36, up => 52 + up).filter(key => chord.has(key))
+fn Model.keys_for(self, stroke: Stroke) -> List<Int> {
+  chord = @chord else return []
+  symbol = stroke.symbol
+  if stroke.part == :harmony {
+    rising = List.filled_by(36, up => 52 + up).filter(key => chord.has(key - @transpose))
     return if symbol == 'x' { copy rising[..4] } else { [rising[symbol - '1']] }
   }
 
-  note = if symbol is '1' | '8' { bass_note } else { chord.root }
-  base = 33 + (note + 3) % 12
+  note = if symbol is '1' | '8' { @bass_note } else { chord.root }
+  base = 33 + (note + @transpose + 15) % 12
   [
     base + match symbol {
       'v' => chord.intervals[1] - 12
@@ -250,7 +252,11 @@ fn Model.handle(edit self, at: Int, input: Input) {
       (@held, @struck, @reading_at, @pitches) = ([], [], none, Map())
     }
     :set_fingering(fingering) => @fingering = fingering
-    :set_transpose(transpose) => @transpose = transpose
+    :set_transpose(transpose) => {
+      is_same_chord = (transpose - @transpose) % 12 == 0
+      @transpose = transpose
+      if not is_same_chord { @move(at, copy @strokes) }
+    }
     :tap => @tap(at)
     :set_tempo(tempo) => @set_tempo(tempo)
     :select_style(index) => {
@@ -303,16 +309,19 @@ fn Model.read_hand(edit self, at: Int) {
   moved =
     @strokes.filter(stroke => @chord != chord or (stroke.part == :bass and @bass_note != bass_note))
   (@chord, @bass_note) = (chord, bass_note)
-  for stroke in moved {
-    keys = keys_for(stroke.part, stroke.symbol, chord, bass_note)
+  @move(at, moved)
+}
+
+fn Model.move(edit self, at: Int, strokes: [Stroke]) {
+  for stroke in strokes {
+    keys = @keys_for(stroke)
     @stop_notes(at, ringing => ringing.note.part == stroke.part and not keys.has(ringing.note.key))
     if stroke.last_tick > @ticks + 1 { @sound(at, stroke) }
   }
 }
 
 fn Model.sound(edit self, at: Int, stroke: Stroke) {
-  chord = @chord else return
-  for key in keys_for(stroke.part, stroke.symbol, chord, @bass_note) {
+  for key in @keys_for(stroke) {
     if @ringing.any(other => other.note.part == stroke.part and other.note.key == key) { continue }
     @start_note(at, Note { part: stroke.part, key, velocity: stroke.velocity }, stroke.last_tick)
   }
