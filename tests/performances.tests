@@ -6,8 +6,8 @@ import backingband {
 import random
 import ../styles
 
-// A test runs once in milliseconds with the split at middle C, and once with any rate, split and
-// first fingering.
+// A test runs once in milliseconds with the split at middle C, and once with any rate, split,
+// first fingering and first transpose.
 pub fn each_keyboard(seed: u64, voices: VoiceCount = 32) -> Options {
   var rng = random.new(~seed)
   rates = [1001, 8000, 22_050, 44_100, 48_000, 1_000_000, rng.between(1000, 1_000_000)]
@@ -18,6 +18,7 @@ pub fn each_keyboard(seed: u64, voices: VoiceCount = 32) -> Options {
       voices,
       split: rng.below(128),
       fingering: any_fingering(edit rng),
+      transpose: rng.between(-12, 12),
     },
   )
 }
@@ -29,8 +30,33 @@ pub fn any_fingering(edit rng: random.Rng) -> Fingering {
 // Every performance lasts twenty seconds.
 pub fn length(options: Options) -> Int { 20 * options.rate }
 
-// Mostly keys, with a button now and then. Many inputs share a frame.
 pub fn performance(seed: u64, options: Options) -> List<TimedInput> {
+  with_transposes(untransposed_performance(seed, options), seed)
+}
+
+pub fn left_hand_performance(seed: u64, options: Options) -> List<TimedInput> {
+  with_transposes(untransposed_left_hand(seed, options), seed)
+}
+
+// Sets the transpose now and then, on an input's frame or between two. Small values are common, so
+// that neighboring keys often ask for the same pitch.
+fn with_transposes(inputs: [TimedInput], seed: u64) -> List<TimedInput> {
+  var rng = random.new(seed +% 2), mixed = List<TimedInput>()
+  for timed in inputs {
+    if mixed.last() is some(last) and rng.chance(0.05) {
+      at = [last.at, rng.between(last.at, timed.at), timed.at][rng.below(3)]
+      transpose = [rng.between(-12, 12), rng.between(-2, 2), 12 * rng.between(-1, 1)][rng.below(3)]
+      mixed.push(TimedInput { at, input: :set_transpose(transpose) })
+    }
+
+    mixed.push(timed)
+  }
+
+  mixed
+}
+
+// Mostly keys, with a button now and then. Many inputs share a frame.
+pub fn untransposed_performance(seed: u64, options: Options) -> List<TimedInput> {
   var rng = random.new(seed), held = List<Int>(), at = 0
   var inputs: List<TimedInput> = [TimedInput { at, input: :start(:main) }]
   while at < length(options) - 1 {
@@ -70,7 +96,7 @@ fn gesture(edit rng: random.Rng, edit held: List<Int>, split: Int) -> List<Input
 
 // A few fingers land and lift one at a time, so grips overlap and keys are brushed. The times are
 // on a grid of 20 ms, so that many fall on the very frame that a wait ends.
-pub fn left_hand_performance(seed: u64, options: Options) -> List<TimedInput> {
+pub fn untransposed_left_hand(seed: u64, options: Options) -> List<TimedInput> {
   var rng = random.new(seed), held = List<Int>(), at = 0
   var inputs: List<TimedInput> = [TimedInput { at, input: :start_on_chord(:main) }]
   while at < length(options) {

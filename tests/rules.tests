@@ -8,7 +8,7 @@ import random
 import ../styles
 import ./performances {
   any_fingering, between, each_keyboard, left_hand_performance, length, part_of, perform,
-  performance,
+  performance, untransposed_left_hand, untransposed_performance,
 }
 
 fn new_band(options: Options) -> Band { Band.new(styles.all(), options) }
@@ -49,7 +49,7 @@ test "the melody is the same with and without the band" (seed: u64, few: u8) {
   inputs = performance(seed, options).filter(timed => timed.input is not (:stop | :ending))
   right_hand = inputs.filter(timed => match timed.input {
     :press(key, _) | :release(key) => key >= options.split
-    :all_off => true
+    :all_off | :set_transpose(_) => true
     else => false
   })
 
@@ -211,6 +211,42 @@ test "fills move no barline, and no note of the bass or harmony" (seed: u64) {
   }
 }
 
+test "transposing changes no chord that's shown, no drum and no beat" (seed: u64) {
+  options = each_keyboard(seed)
+  inputs = each(performance(seed, options), left_hand_performance(seed, options))
+  others = inputs.filter(timed => timed.input is not :set_transpose(_))
+  var moved = new_band(options), plain = new_band(Options { ..options, transpose: 0 })
+  for block in 1..=200 {
+    until = length(options) * block / 200
+    moved.play(between(inputs, moved.now, until), until)
+    plain.play(between(others, plain.now, until), until)
+    expect moved.slash_chord == plain.slash_chord and moved.chord == plain.chord
+    expect moved.transport() == plain.transport() and moved.tempo() == plain.tempo()
+    expect part_of(moved.notes(), :drums) == part_of(plain.notes(), :drums)
+  }
+}
+
+test "no melody note outlasts the keys, however the transpose has changed" (
+  seed: u64,
+  voices: VoiceCount,
+) {
+  options = each_keyboard(seed, voices)
+  inputs = between(performance(seed, options), 0, length(options) - 1)
+  var band = new_band(options), sounding = Map<Int, Note>(), down = Set<Int>()
+  for index, timed in inputs {
+    if timed.input is :press(key, _) { down.add(key) }
+    if timed.input is :release(key) { _ = down.swap_remove(key) }
+    if inputs.get(index + 1)?.at == timed.at { continue }
+
+    band.play(between(inputs, band.now, timed.at + 1), timed.at + 1)
+    follow(edit sounding, band.notes())
+    var lifted = copy band, left = copy sounding
+    lifted.play(down.map(key => TimedInput { at: band.now, input: :release(key) }), band.now + 1)
+    follow(edit left, lifted.notes())
+    expect not left.any((_, note) => note.part == :melody)
+  }
+}
+
 fn is_in_chord(key: Int, chord: Chord) -> Bool {
   above_root = (key - chord.root).floor_mod(12)
   above_root == 0
@@ -219,7 +255,7 @@ fn is_in_chord(key: Int, chord: Chord) -> Bool {
     or above_root == chord.quality.top
 }
 
-test "the bass and harmony stay in the chord, and stop with the band" (
+test "the bass and harmony stay in the moved chord, and stop with the band" (
   seed: u64,
   voices: VoiceCount,
 ) {
@@ -232,7 +268,7 @@ test "the bass and harmony stay in the chord, and stop with the band" (
     follow(edit sounding, band.notes())
     for _, note in sounding {
       if note.part is :bass | :harmony {
-        expect band.chord is some(chord) and is_in_chord(note.key, chord)
+        expect band.chord is some(chord) and is_in_chord(note.key - band.transpose, chord)
       }
 
       expect note.part == :melody or band.transport() is :playing(_)
@@ -268,7 +304,10 @@ test "a band that's never transposed plays as it always has" {
   var count = 0, fingerprint = 0
   for seed in 0..96 {
     options = Options { rate: 1000, voices: 1 + seed % 32, fingering: Fingering.all[seed % 3] }
-    for inputs in [performance(u64(seed), options), left_hand_performance(u64(seed), options)] {
+    for inputs in [
+      untransposed_performance(u64(seed), options),
+      untransposed_left_hand(u64(seed), options),
+    ] {
       for event in perform(inputs, options) {
         count += 1
         note = event.note
