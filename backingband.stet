@@ -134,10 +134,11 @@ pub type Band {
   claim every key: Key {
     if @hand.is_down(key) { key < @split }
   }
-  // Each bass or harmony note that's sounding is a note of the current chord.
+  // Each bass or harmony note that's sounding is a note of the current chord, moved by the
+  // transpose.
   claim every slot in @voices.playing {
     if slot is some(note) and note.part is :bass | :harmony {
-      @chord is some(chord) and is_in_chord(note.key, chord)
+      @chord is some(chord) and is_in_chord(note.key - @transpose, chord)
     }
   }
   // Each of the band's notes has a count of ticks that will stop it.
@@ -156,6 +157,7 @@ pub fn Band.new(take styles: List<Style>, options: Options = Options {}) -> Band
 
   claim result.history().is_empty() and result.voices.count == options.voices
   claim result.split == options.split and result.clock.rate == options.rate
+  claim result.transpose == options.transpose
 
   Band {
     transpose: options.transpose,
@@ -218,18 +220,24 @@ pub fn Band.play(edit self, inputs: [TimedInput], until: Frame) fails PlayError 
     identical(@timekeeper(), keeper.after(without_fills(inputs)).run_until(until))
   }
 
-  // Fills, keys and fingerings leave the barlines exactly a bar apart, and no tick that's due is
-  // left unplayed.
+  // Fills, keys, fingerings and transposes leave the barlines exactly a bar apart, and no tick
+  // that's due is left unplayed.
   claim if (old self).is_steady(inputs) { @keeps_barlines(old self) }
   claim if succeeds and @form.is_running() { @clock.next_tick >= until }
 
   // What's left sounding, apart from the melody, belongs to a band that's playing the current
-  // chord.
+  // chord, moved by the transpose.
   claim every voice in 0..notes.max_voices {
     if notes.sounding(@history(), voice) is some(note) and note.part is not :melody {
       @transport() is :playing(_)
-        and (note.part is :drums or (@chord is some(chord) and is_in_chord(note.key, chord)))
+        and (note.part is :drums
+          or (@chord is some(chord) and is_in_chord(note.key - @transpose, chord)))
     }
+  }
+
+  // The transpose is the last that was set, whatever else has happened.
+  claim if succeeds {
+    @transpose == transpose_after(old @transpose, inputs, inputs.size)
   }
 
   // Only the player's keys and all_off start or stop a melody note.
@@ -237,18 +245,19 @@ pub fn Band.play(edit self, inputs: [TimedInput], until: Frame) fails PlayError 
     @voices.melody_events().is_empty()
   }
 
-  // Each melody event is on the frame of such an input, and each of the right hand's keys sounds.
-  claim if succeeds {
-    @melody_comes_from(inputs, lowest_key) and @has_sounded_presses(inputs)
-  }
+  // Each melody event is on the frame of such an input, and each of the right hand's keys sounds,
+  // moved by the transpose that's then in force, unless that takes it outside 0 to 127.
+  claim if succeeds { @melody_comes_from(old self, inputs, lowest_key) }
+  claim if succeeds { @has_sounded_presses(old self, inputs, inputs.size) }
+  claim if succeeds { @knows_its_keys(old self, inputs, inputs.size) }
 
-  // Whatever the left hand and the band do, a melody note sounds on until its own key is touched,
-  // unless the melody itself asks for more voices than there are.
-  claim if succeeds and has_room { @sustains(old self, inputs) }
+  // Whatever the left hand and the band do, a melody note sounds on until its own key is touched
+  // or another asks for its pitch, unless the melody itself asks for more voices than there are.
+  claim if succeeds and has_room { @sustains(old self, inputs, lowest_key) }
 
   // A key that was last let go is silent. With the same room, one that was last pressed sounds on.
   claim if succeeds { @has_stopped_releases(inputs) }
-  claim if succeeds and has_room { @holds_presses(inputs) }
+  claim if succeeds and has_room { @holds_presses(old self, inputs, inputs.size, lowest_key) }
 
   claim if succeeds { @now == until }
   claim @voices.count == old @voices.count and @split == old @split
@@ -274,13 +283,14 @@ pub fn Band.play(edit self, inputs: [TimedInput], until: Frame) fails PlayError 
     )
     invariant if (old self).is_steady(inputs) { @keeps_barlines(old self) }
     invariant lowest_key == 0 or (lowest_key == @split and @form.plays_on())
-    invariant @melody_comes_from(inputs, lowest_key) and @has_sounded_presses(inputs[..index])
+    invariant @transpose == transpose_after(old @transpose, inputs, index)
+    invariant @melody_comes_from(old self, inputs, lowest_key)
+    invariant @has_sounded_presses(old self, inputs, index)
+    invariant @knows_its_keys(old self, inputs, index)
     invariant @voices.melody_voices()
       <= (old @voices).melody_voices() + melody_presses(inputs[..index], lowest_key)
-    invariant if has_room {
-      @sustains(old self, inputs) and @holds_presses(inputs[..index])
-    }
-
+    invariant if has_room { @sustains(old self, inputs, lowest_key) }
+    invariant if has_room { @holds_presses(old self, inputs, index, lowest_key) }
     invariant @has_stopped_releases(inputs[..index])
 
     // The band stops at a fill's frame to take it in, where the timekeeper runs straight past.
@@ -358,26 +368,55 @@ fn Band.handle(edit self, at: Frame, input: Input) {
     @fingering() == (old self).fingering()
   }
 
+  // A change of transpose changes nothing else but the notes, and by whole octaves not even those.
+  claim if input is :set_transpose(transpose) {
+    identical(self, Band { ..old self, transpose, voices: @voices })
+      and if (transpose - old @transpose) % 12 == 0 { identical(@voices, old @voices) }
+  } else {
+    @transpose == old @transpose
+  }
+
   claim if input is :all_off { @is_idle() and @is_silent() }
   claim if not touches_keys(input) { @voices.keeps_melody(old @voices) }
   claim if (old @form).plays_on() and not ends_the_song(input) { @form.plays_on() }
-  claim @voices.adds_to_melody(old @voices, event => causes(at, input, event, lowest_key))
-  claim if input is :press(key, velocity) and key >= lowest_key { @has_started(at, key, velocity) }
+  claim @voices.adds_to_melody(
+    old @voices,
+    event => causes(
+      TimedInput { at, input },
+      event,
+      @transpose,
+      lowest_key,
+      key => (old self).sounds(key, event.note.key),
+    ),
+  )
+  claim if input is :press(key, velocity) and key >= lowest_key and 0 <= key + @transpose <= 127 {
+    @has_started(at, key + @transpose, velocity) and @sounds(key, key + @transpose)
+  }
+
   claim @voices.melody_voices()
     <= (old @voices).melody_voices() + Int(is_melody_press(input, lowest_key))
   claim if (old @voices).melody_voices() < @voices.count or not is_melody_press(input, lowest_key) {
     every voice, slot in old @voices.playing {
-      if slot is some(note) and note.part is :melody and not touches_key(input, note.key) {
-        @voices.keeps(old @voices, voice)
+      if slot is some(note)
+          and note.part is :melody
+          and not touches_key(input, old @pressed_for[note.key])
+          and not asks_for_pitch(input, @transpose, note.key, lowest_key) {
+        @voices.keeps(old @voices, voice) and @pressed_for[note.key] == old @pressed_for[note.key]
       }
     }
   }
 
-  claim if input is :release(key) { not @voices.is_playing(:melody, key) }
-  claim if input is :press(key, _) and key >= lowest_key { @voices.is_playing(:melody, key) }
+  // A melody note is either the one that's just been pressed, or an old one whose key isn't let go.
   claim every voice, slot in @voices.playing {
-    if slot is some(note) and note.part is :melody and not touches_key(input, note.key) {
-      slot == old @voices.playing[voice]
+    if slot is some(note) and note.part is :melody {
+      key = @pressed_for[note.key]
+      if input is :press(pressed, _) and pressed == key and key >= lowest_key {
+        note.key == key + @transpose
+      } else {
+        slot == old @voices.playing[voice]
+          and key == old @pressed_for[note.key]
+          and input != :release(key)
+      }
     }
   }
 
@@ -410,7 +449,18 @@ fn Band.handle(edit self, at: Frame, input: Input) {
 
 fn Band.press(edit self, at: Frame, key: Key, velocity: Velocity) {
   claim every voice, slot in @voices.playing {
-    if slot is some(note) and note.key != key { slot == old @voices.playing[voice] }
+    if slot is some(note) and note.key != key + @transpose { slot == old @voices.playing[voice] }
+  }
+
+  // A note that would fall outside 0 to 127 takes no voice. Only that key's own last note may end.
+  claim if not (0 <= key + @transpose <= 127) {
+    every voice, slot in old @voices.playing {
+      @voices.keeps(old @voices, voice)
+        or (@voices.playing[voice] is none
+          and slot is some(note)
+          and note.part is :melody
+          and old @pressed_for[note.key] == key)
+    }
   }
 
   if key < @split { @hand.press(at, key) }
@@ -426,10 +476,22 @@ fn Band.press(edit self, at: Frame, key: Key, velocity: Velocity) {
 
 // Stops the melody note that a key started, if it's still sounding and still that key's.
 fn Band.stop_key(edit self, at: Frame, key: Key) {
+  claim @voices.adds_to_melody(
+    old @voices,
+    event => event.at == at and event.action is :stop and (old self).sounds(key, event.note.key),
+  )
+
   @voices.stop_where(at, note => note.part is :melody and @pressed_for[note.key] == key)
 }
 
 fn Band.set_transpose(edit self, at: Frame, transpose: Transpose) {
+  claim if @sounding_chord() is some(chord) {
+    holds_shared_notes(@bass, @harmony, old @voices, @voices, chord)
+  }
+
+  claim if (transpose - old @transpose) % 12 == 0 { identical(@voices, old @voices) }
+  claim @voices.keeps_melody(old @voices)
+
   before = @sounding_chord()
   @transpose = transpose
   slash = @slash_chord else return
@@ -438,6 +500,8 @@ fn Band.set_transpose(edit self, at: Frame, transpose: Transpose) {
 
 fn Band.start(edit self, at: Frame, section: Section) {
   proved require not @form.is_running()
+
+  claim identical(@timekeeper(), (old self).timekeeper().started(at, section))
 
   @form.start(section)
   @clock.restart(at)
@@ -474,13 +538,31 @@ fn change_chord(
   before: SlashChord?,
   after: SlashChord,
 ) {
+  proved require bass.role is :bass and harmony.role is :harmony
+  proved require is_playing_in(voices, before?.chord)
+
+  claim is_playing_in(voices, after.chord)
+  claim holds_shared_notes(bass, harmony, old voices, voices, after)
+  claim voices.follows(old voices) and voices.keeps_melody(old voices)
+  claim if before == after { identical(voices, old voices) }
+
+  // The only new notes are those of a stroke that has some time left.
+  claim every voice, slot in voices.playing {
+    if slot is some(note) and slot != old voices.playing[voice] {
+      (note.part is :bass and bass.ticks_left > 1)
+        or (note.part is :harmony and harmony.ticks_left > 1)
+    }
+  }
+
   if before == after { return }
   moves_harmony = before?.chord != after.chord
 
   // Old notes end before new ones start, so that the bass takes no voice that it doesn't need.
   bass.let_go(edit voices, at, after)
   if moves_harmony { harmony.let_go(edit voices, at, after) }
+  prove holds_shared_notes(bass, harmony, old voices, voices, after)
   bass.bend(edit voices, at, after)
+  prove holds_shared_notes(bass, harmony, old voices, voices, after)
   if moves_harmony { harmony.bend(edit voices, at, after) }
 }
 
@@ -523,7 +605,9 @@ fn Band.read_chord(edit self, at: Frame) {
   }
 
   // A new chord doesn't disturb the notes that it shares with the last.
-  claim if @slash_chord is some(chord) { @holds_shared_notes(old self, chord) }
+  claim if @sounding_chord() is some(chord) {
+    holds_shared_notes(@bass, @harmony, old @voices, @voices, chord)
+  }
 
   claim identical(@hand, (old @hand).settled(at))
   claim if (old @form).plays_on() { @form.plays_on() }
@@ -535,11 +619,17 @@ fn Band.read_chord(edit self, at: Frame) {
 
   claim @voices.keeps_melody(old @voices)
 
-  before = @sounding_chord()
   slash = @hand.settle(at) else return
+  before = @slash_chord?.moved_by(@transpose)
   (@chord, @slash_chord) = (slash.chord, slash)
   change_chord(@bass, @harmony, edit @voices, at, before, slash.moved_by(@transpose))
 
+  prove identical(@timekeeper(), Timekeeper {
+    ..(old self).timekeeper(),
+    hand: (old @hand).settled(at),
+  })
+
+  prove (old self).timekeeper().hand.chord() is not none
   if @form.transport is :waiting_for_chord(section) { @start(at, section) }
 }
 

@@ -50,6 +50,13 @@ pub fn with_bass(chord: Chord, bass_note: PitchClass) -> SlashChord {
 }
 
 pub fn SlashChord.moved_by(self, transpose: Transpose) -> SlashChord {
+  claim result.chord.quality == @chord.quality
+  claim (result.chord.root - @chord.root - transpose).floor_mod(12) == 0
+  claim (result.bass_note - @bass_note - transpose).floor_mod(12) == 0
+  claim every key: Key {
+    is_in_chord(key, result.chord) == is_in_chord(key - transpose, @chord)
+  }
+
   SlashChord {
     chord: Chord { ..@chord, root: (@chord.root + transpose).floor_mod(12) },
     bass_note: (@bass_note + transpose).floor_mod(12),

@@ -155,7 +155,10 @@ pub fn Voices.stop_where(edit self, at: Frame, should_stop: pure fn(Note) -> Boo
   claim @melody_voices() <= (old self).melody_voices()
   claim @adds_to_melody(
     old self,
-    event => event.at == at and event.action is :stop and should_stop(event.note),
+    event => event.at == at
+      and event.action is :stop
+      and should_stop(event.note)
+      and (old @playing).has(event.note),
   )
   claim every voice in 0..max_voices { @playing[voice] == kept(old @playing[voice], should_stop) }
   claim every voice in 0..max_voices {

@@ -6,7 +6,13 @@ part of backingband
 // Whether the band is playing, with no change of tempo or style, and no ending, on its way.
 spec fn Band.is_steady(self, inputs: [TimedInput]) -> Bool {
   @form.is_steady()
-    and inputs.all(timed => timed.input is :fill | :press(_, _) | :release(_) | :set_fingering(_))
+    and inputs.all(
+      timed => timed.input is :fill
+        | :press(_, _)
+        | :release(_)
+        | :set_fingering(_)
+        | :set_transpose(_)
+    )
 }
 
 // When the current bar began, in the units of the clock's `exact_time`.
