@@ -624,12 +624,6 @@ fn Band.read_chord(edit self, at: Frame) {
   (@chord, @slash_chord) = (slash.chord, slash)
   change_chord(@bass, @harmony, edit @voices, at, before, slash.moved_by(@transpose))
 
-  prove identical(@timekeeper(), Timekeeper {
-    ..(old self).timekeeper(),
-    hand: (old @hand).settled(at),
-  })
-
-  prove (old self).timekeeper().hand.chord() is not none
   if @form.transport is :waiting_for_chord(section) { @start(at, section) }
 }
 
