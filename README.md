@@ -45,9 +45,10 @@ To hear a whole tune, `stet run demo/main.stet` writes saints.wav.
 | `:tap`, `:set_tempo(bpm)` | Sets the tempo, from 30 to 300 |
 | `:select_style(index)` | Changes style at a barline. `styles.all()` has pop, waltz, shuffle and bossa |
 | `:set_fingering(fingering)` | Chooses `:full`, `:easy` or `:on_bass`, from the next time that the keys are read |
+| `:set_transpose(semitones)` | Sets the transpose, from -12 to 12. It's the new value, and not a step |
 
-- `Band.new(styles, Options { rate: 48_000, voices: 8, split: 55, fingering: :easy })` changes the defaults, which are 44,100 frames a second, 16 voices (of at most 32), middle C and full fingering. Give `Synth.new` the same rate. If you only want notes, a rate of 1,000 counts in milliseconds.
-- For a display, there are `band.chord`, `band.slash_chord`, `band.fingering()`, `band.tempo()`, `band.style()` and `band.transport()`.
+- `Band.new(styles, Options { rate: 48_000, voices: 8, split: 55, fingering: :easy, transpose: 2 })` changes the defaults, which are 44,100 frames a second, 16 voices (of at most 32), middle C, full fingering and a transpose of 0. Give `Synth.new` the same rate. If you only want notes, a rate of 1,000 counts in milliseconds.
+- For a display, there are `band.chord`, `band.slash_chord`, `band.fingering()`, `band.transpose`, `band.tempo()`, `band.style()` and `band.transport()`.
 - The chords are major, m, 7, m7, maj7, sus4, dim, aug, m7b5, dim7, 6, m6 and sus2, in any inversion. 7, m7 and maj7 may leave out the fifth.
 - A NoteEvent has a time, a start or a stop, a voice, and a note's part, key and velocity. Drums have their General MIDI keys.
 
@@ -84,6 +85,13 @@ Keys that go down together, and are still down when they're read 40 ms later, ar
 
 **On-bass** reads chords as full does, and the lowest key gives the bass note. After E G C, `band.chord` is C, and `band.slash_chord` prints as "C/E" and has a `bass_note` of 4, counting from C as 0. There's no slash when the bass note is the root.
 
+## Transposing
+With a transpose of 2, a song that's fingered in C sounds in D.
+
+- **The melody** sounds that many semitones higher or lower, and its events carry the moved key. So does the left hand while the band is stopped. A note that would fall outside 0 to 127 isn't played. One that's held keeps its pitch when the transpose changes.
+- **The split, the fingerings and the display** go by the keys as they're pressed, so `band.chord` still matches the songbook.
+- **The bass and harmony** play the moved chord in their usual ranges, so 12 or -12 moves only the melody. They move as soon as the transpose changes. Drums keep their keys.
+
 ## Writing a style
 `compile_style(text)` returns a style's bytes, and `Style.decode(bytes)` loads them. The built-in ones in styles/ take 174 to 284 bytes each, and engine/style.stet describes the format.
 
@@ -116,11 +124,11 @@ The settings and sections come in that order. A row has a symbol for each step, 
 | `harmony` | `1` to `6` are the chord's notes, counted up from the E below middle C, and `x` is the first four together |
 
 ## What's proved
-These hold for any styles, rate, split, fingering and number of voices. The main claims are on `Band` and its methods in backingband.stet, and rules/ defines their terms.
+These hold for any styles, rate, split, fingering, transpose and number of voices. The main claims are on `Band` and its methods in backingband.stet, and rules/ defines their terms.
 
 **Starts and stops.** A voice only starts a note when it's silent, and only stops the note that it's playing, whatever the inputs. After `:all_off` nothing is sounding, so every note has been stopped exactly once. No event uses a voice beyond the number that you asked for. That the events are in order and inside their block, and which of the band's notes gives up its voice, are only tested.
 
-**The melody.** Each key at or above the split starts its note on the frame that it's pressed. After a call, a key that it last released is silent. A melody note only starts or stops on the frame of a key or of `:all_off`. One that's sounding when `play` is called keeps its voice through that call, and one that the right hand presses in the call is sounding at its end. The exceptions are when its own key is touched again, `:all_off` is sent, or the melody's held and newly pressed notes outnumber the voices. A left-hand key that's pressed while the band is playing, and hasn't been asked to stop or end, starts no melody note and doesn't count toward that. For a band that's waiting for a chord, or ending, that's proved of each input, and not of a whole call. One that's pressed while the band is stopped does count, for as long as it's held.
+**The melody.** Each key at or above the split starts its note on the frame that it's pressed, moved by the transpose then in force, unless that's outside 0 to 127. After a call, a key that it last released is silent, however the transpose has changed. A melody note only starts or stops on the frame of a key or of `:all_off`. One that's sounding when `play` is called keeps its voice through that call, and one that the right hand presses in the call is sounding at its end. The exceptions are when its own key is touched again, another key asks for its pitch after a change of transpose, `:all_off` is sent, or the melody's held notes and newly pressed keys outnumber the voices. A left-hand key that's pressed while the band is playing, and hasn't been asked to stop or end, starts no melody note and doesn't count toward that. For a band that's waiting for a chord, or ending, that's proved of each input, and not of a whole call. One that's pressed while the band is stopped does count, for as long as it's held.
 
 **The chord.** After any call, the chord and its bass note are the last that were read from the keys below the split. If no reading was a chord, the previous ones stay, and such a reading changes no note. A reading never finds a chord that leaves out a left-hand key that's down, or that has gone down since the last reading or `:all_off`, except that in easy fingering it may leave out the nearest black and white notes below its root. Once the hand has settled on a full chord, it's the band's. These claims use the hand's own code to say when the keys are read, and which chord they make. So the waits for fingers are only tested, and so is naming the chord, on every set of the twelve notes.
 
@@ -130,9 +138,15 @@ These hold for any styles, rate, split, fingering and number of voices. The main
 - Once a key of the latest grip is up, no reading gives an easy chord until the left hand presses again. A press that's still waiting to be read counts as pressing again. That the 120 ms reading needs exactly the grip, with no other key down, is only tested.
 - `:set_fingering` itself starts and stops no note, and leaves the chord, the bass note, the beat and the time of the next reading alone. No other input changes the fingering. That's proved of each input, and not of a whole call.
 
-**Fills.** Two bands that start alike, and whose inputs differ only in their fills, have the same clock, tempo, style and place in the song, after every call. While the inputs are only fills, keys and fingerings, and no ending or new style is on its way, the barlines stay exactly a bar apart. No bar gives way to the next before its last tick, and `play` leaves no tick unplayed. What a fill plays, and that it leaves the bass and harmony alone, are only tested.
+**The transpose.**
+- After a call, it's the last value that was set. No other input changes it.
+- The chord that's shown and the beat follow rules that take no account of it. That the drums play the same keys is only tested.
+- `:set_transpose` starts and stops no melody note, doesn't read the keys, and doesn't start a band that's waiting. A change by whole octaves touches no note at all, and a press whose note is outside 0 to 127 takes no voice. Those are proved of each input, and not of a whole call.
+- That a band whose transpose stays at 0 plays as it always has is only tested, against a record of 192 performances.
 
-**The bass and harmony.** Each of their notes that's sounding is a note of the current chord, after every input, tick and change of chord. A change of chord leaves alone each note that its stroke also has in the new chord, unless the bass takes a harmony note's voice when none is free. A silent band would meet those too: that the style's notes are played at all, which keys a stroke has, and which notes make each kind of chord, are only tested.
+**Fills.** Two bands that start alike, and whose inputs differ only in their fills, have the same clock, tempo, style and place in the song, after every call. While the inputs are only fills, keys, fingerings and transposes, and no ending or new style is on its way, the barlines stay exactly a bar apart. No bar gives way to the next before its last tick, and `play` leaves no tick unplayed. What a fill plays, and that it leaves the bass and harmony alone, are only tested.
+
+**The bass and harmony.** Each of their notes that's sounding is a note of the current chord, moved by the transpose, after every input, tick and change of chord. A change of chord or transpose leaves alone each note that its stroke also has in the new chord, unless the bass takes a harmony note's voice when none is free. A silent band would meet those too: that the style's notes are played at all, which keys a stroke has, and which notes make each kind of chord, are only tested.
 
 **Lengths.** None of the band's notes sounds unless it's playing. Each shares its stroke's or drum's count of ticks, which starts at the full length and falls by one on every tick. Nothing tops it up, and the note has stopped by the time it reaches 0. A tick that begins no step, and doesn't end the song, stops no note early. That the other ticks stop only the notes they should, that the right step is due, and the frame on each event, are only tested.
 
@@ -148,7 +162,7 @@ These hold for any styles, rate, split, fingering and number of voices. The main
 ## What's only tested
 Besides what's named above, these are only tested: the audio, the tapped tempo, the style notation, the order of the sections, and that the size of the blocks makes no difference.
 
-tests/rules.tests tries the rules on notes, voices, the melody, fumbled and slapped chords, grips, fingerings and fills on random performances. tests/model.tests compares the frame, key and velocity of every start and stop with a plain model of the band, for built-in and random styles, with voices to spare. Both run at rates from 1,000 to 1,000,000, with any split, and in every fingering.
+tests/rules.tests tries the rules on notes, voices, the melody, fumbled and slapped chords, grips, fingerings, transposes and fills on random performances. tests/model.tests compares the frame, key and velocity of every start and stop with a plain model of the band, for built-in and random styles, with voices to spare. Both run at rates from 1,000 to 1,000,000, with any split, in every fingering, and with changes of transpose.
 
 ## Speed
 `stet build bench/main.stet -o tmp/bench` builds a benchmark that plays an hour at 48 kHz, in blocks of 128 frames. On one core with AVX-512, the notes took 0.05 s. With audio it took 2.4 s, or 7 s with all 32 voices sounding. `play` reuses one list for its notes, and only allocates when that has to grow.
