@@ -124,34 +124,55 @@ The settings and sections come in that order. A row has a symbol for each step, 
 | `harmony` | `1` to `6` are the chord's notes, counted up from the E below middle C, and `x` is the first four together |
 
 ## What's proved
-These hold for any styles, rate, split, fingering, transpose and number of voices. The main claims are on `Band` and its methods in backingband.stet, and rules/ defines their terms.
+These hold for any styles, rate, split, fingering, transpose and number of voices. The main claims are on `Band` and its methods in backingband.stet, and rules/ defines their terms. Some are proved of a whole call of `play`, and others of each input, tick or reading within it. A *tick* is a 24th of a beat. A *reading* is a look at the left hand's keys, after a wait for the fingers.
 
-**Starts and stops.** A voice only starts a note when it's silent, and only stops the note that it's playing, whatever the inputs. After `:all_off` nothing is sounding, so every note has been stopped exactly once. No event uses a voice beyond the number that you asked for. That the events are in order and inside their block, and which of the band's notes gives up its voice, are only tested.
+**Starts and stops.** A voice only starts a note when it's silent, and only stops the note that it's playing. After `:all_off` nothing is sounding, so every note has been stopped exactly once. No event uses a voice beyond the number that you asked for. That the events are in order and inside their block is only tested.
 
-**The melody.** Each key at or above the split starts its note on the frame that it's pressed, moved by the transpose then in force, unless that's outside 0 to 127. After a call, a key that it last released is silent, however the transpose has changed. A melody note only starts or stops on the frame of a key or of `:all_off`. One that's sounding when `play` is called keeps its voice through that call, and one that the right hand presses in the call is sounding at its end. The exceptions are when its own key is touched again, another key asks for its pitch after a change of transpose, `:all_off` is sent, or the melody's held notes and newly pressed keys outnumber the voices. A left-hand key that's pressed while the band is playing, and hasn't been asked to stop or end, starts no melody note and doesn't count toward that. For a band that's waiting for a chord, or ending, that's proved of each input, and not of a whole call. One that's pressed while the band is stopped does count, for as long as it's held.
+**The melody.**
+- A key at or above the split starts its note on the frame that it's pressed, moved by the transpose, unless that's outside 0 to 127. Once it's released it's silent, however the transpose has changed.
+- The band never starts or stops a melody note, or takes its voice.
+- A note sounds on until its own key is released or pressed again, another key asks for its pitch after a change of transpose, `:all_off` is sent, or a new melody note finds that the melody already has every voice.
+- A left-hand key that's pressed while the band is playing, or waiting for a chord, starts no melody note. One that's pressed while the band is stopped is melody, so it can take a voice from the right hand.
 
-**The chord.** After any call, the chord and its bass note are the last that were read from the keys below the split. If no reading was a chord, the previous ones stay, and such a reading changes no note. A reading never finds a chord that leaves out a left-hand key that's down, or that has gone down since the last reading or `:all_off`, except that in easy fingering it may leave out the nearest black and white notes below its root. Once the hand has settled on a full chord, it's the band's. These claims use the hand's own code to say when the keys are read, and which chord they make. So the waits for fingers are only tested, and so is naming the chord, on every set of the twelve notes.
+**The chord.**
+- The chord and its bass note are the last that were read from the keys below the split. A reading that finds no chord keeps them, and changes no note.
+- A handful is judged whole. The chord has the note of every left-hand key that's down, or has gone down since the last reading or `:all_off`. In easy fingering, it may leave out the nearest black and white notes below its root.
+- Once the hand has settled on a full chord, that's the band's chord.
+
+Which chord a handful makes, in any fingering, and how long the fingers are waited for, are only tested. Full chords are tested on every set of the twelve notes.
 
 **Fingerings.**
-- Keys that make a full chord make the same chord in every fingering, and only easy fingering finds any other. Which easy chord a handful makes is only tested.
+- Keys that make a full chord make the same chord in every fingering, and only easy fingering finds any other.
 - The bass note is always a note of the chord. A reading takes it from the lowest key in on-bass fingering, and from the root otherwise. Its text, and that `1` and `8` play it, are only tested.
-- Once a key of the latest grip is up, no reading gives an easy chord until the left hand presses again. A press that's still waiting to be read counts as pressing again. That the 120 ms reading needs exactly the grip, with no other key down, is only tested.
-- `:set_fingering` itself starts and stops no note, and leaves the chord, the bass note, the beat and the time of the next reading alone. No other input changes the fingering. That's proved of each input, and not of a whole call.
+- Letting go of the latest grip never gives an easy chord, unless the left hand has pressed a key since that grip was read. That lifting other keys only gives one when exactly the grip is left is only tested.
+- `:set_fingering` starts and stops no note, and leaves the chord, the bass note, the beat and the time of the next reading alone. No other input changes the fingering.
 
 **The transpose.**
-- After a call, it's the last value that was set. No other input changes it.
-- The chord that's shown and the beat follow rules that take no account of it. That the drums play the same keys is only tested.
-- `:set_transpose` starts and stops no melody note, doesn't read the keys, and doesn't start a band that's waiting. A change by whole octaves touches no note at all, and a press whose note is outside 0 to 127 takes no voice. Those are proved of each input, and not of a whole call.
-- That a band whose transpose stays at 0 plays as it always has is only tested, against a record of 192 performances.
+- It's the last value that was set. No other input changes it.
+- The chord that's shown and the beat take no account of it.
+- `:set_transpose` starts and stops no melody note, doesn't read the keys, and doesn't start a band that's waiting. A change by whole octaves touches no note at all.
+- A press whose note is outside 0 to 127 takes no voice.
 
-**Fills.** Two bands that start alike, and whose inputs differ only in their fills, have the same clock, tempo, style and place in the song, after every call. While the inputs are only fills, keys, fingerings and transposes, and no ending or new style is on its way, the barlines stay exactly a bar apart. No bar gives way to the next before its last tick, and `play` leaves no tick unplayed. What a fill plays, and that it leaves the bass and harmony alone, are only tested.
+That the drums play the same notes is only tested, with voices to spare. When voices are short, a change of transpose can bring back a bass note that had lost its voice, and the drums then go without. That a band whose transpose stays at 0 plays as it always has is also only tested, against a record of 192 performances.
 
-**The bass and harmony.** Each of their notes that's sounding is a note of the current chord, moved by the transpose, after every input, tick and change of chord. A change of chord or transpose leaves alone each note that its stroke also has in the new chord, unless the bass takes a harmony note's voice when none is free. A silent band would meet those too: that the style's notes are played at all, which keys a stroke has, and which notes make each kind of chord, are only tested.
+**Fills.**
+- A fill never changes the beat, the tempo, the style or the place in the song. They're just what they'd have been without it.
+- The barlines stay exactly a bar apart while the inputs are only fills, keys, fingerings and transposes, and no ending or new style is on its way.
+- No bar gives way to the next before its last tick, and `play` leaves no tick unplayed.
 
-**Lengths.** None of the band's notes sounds unless it's playing. Each shares its stroke's or drum's count of ticks, which starts at the full length and falls by one on every tick. Nothing tops it up, and the note has stopped by the time it reaches 0. A tick that begins no step, and doesn't end the song, stops no note early. That the other ticks stop only the notes they should, that the right step is due, and the frame on each event, are only tested.
+What a fill plays, and that it leaves the bass and harmony alone, are only tested.
+
+**The band's notes.**
+- Each bass or harmony note that's sounding is a note of the current chord, moved by the transpose.
+- A change of chord or transpose holds each note that the pattern would also be playing in the new chord, unless the bass needs a harmony note's voice and none is free.
+- The band only sounds while it's playing, and none of its notes lasts for more ticks than its length.
+- A tick only stops a note early if it begins a step of the pattern, or ends the song. That those ticks stop just the right notes is only tested.
+
+A silent band would meet all of those. It's only tested that the style's notes are played at all, on the right frames and with the right keys, which notes make each kind of chord, and which of the band's notes gives up its voice.
 
 **Crashes and refusals.**
-- No bytes can crash `Style.decode`, and no style that loads, or any input, can make `play` panic or loop forever. That leaves out running out of memory, since a call keeps all of its notes. Which bytes are accepted is only tested, and there's no checksum, so a flipped bit can give a different style.
+- No bytes can crash `Style.decode`. Which bytes are accepted is only tested, and there's no checksum, so a flipped bit can give a different style.
+- No input, and no style that loads, can make `play` panic or loop forever. It can still run out of memory, since a call keeps all of its notes.
 - `play` refuses exactly the calls that are mistimed or name a missing style, and `Synth.render` exactly those that are mistimed. A refused call changes nothing.
 - `Synth.render` never allocates.
 - `compile_style`, `Style.decode` and `Synth.render` always finish, and their own indexes and sums are in range.
