@@ -23,3 +23,24 @@ None of these breaks a stated rule, but a user could notice each.
 6. **A program's first `stet release` with this package takes about 4 minutes** on four cores, even for README's first example, since it proves the package's claims again. `stet add` takes 20 s. Both were about the same before the transpose, and README.md mentions neither.
 
 These gaps were seen too, and the owner has already accepted them: a stopped band's left hand takes the right hand's voice, a refused call keeps the last block's notes, and 3,321 of the 7,072 flipped bits load as a style. Those all played with as many stops as starts.
+
+## 2027-01-08, of 190c5b1 (a second look, at what the first left out)
+**No bug was found.**
+
+### What was tried
+All of it went through callers that aren't committed. Times are in milliseconds, and the style is pop.
+
+- 28,800 chords from a made-up hand, judged by the chord that was meant and not by a model of the rules. Each fingering had fingers that land over 30 or 70 ms, and lift over 100 or 200. Every chord was right while it was held, and stayed right after a lift of 100 ms. Items 3 and 4 are about slower lifts.
+- The package inside JavaScript, Wasm and Python libraries. Three two-minute performances had the same checksums of notes and samples in each, and from six Python threads too. A whole day of playing at 8,000 frames a second took 7 s, and no more memory than a minute did.
+- The sound itself: each drum's level at six rates, the melody's false tones at three, and each built-in style under a loud right hand, from intro to ending. None of the styles clipped, and each died to exact silence.
+- From another project: comparing and printing what a display asks for, styles in a constant, a copy of a band that's playing, and the text of refusals.
+- Buttons that meet (style, tempo, start, fill and ending), missed and hurried taps, a stray key lifted on each side of the reading, and more mistakes in a style's text.
+
+### For the owner to decide
+1. **The cymbals fade away at high rates.** Against 44,100, the hat's sound below 16 kHz is 8 dB quieter at 96,000, and 15 dB at 192,000. The crash loses 7 and 10 dB, and the kick nothing. At 48,000 each is within 1 dB. README.md doesn't say that the rate changes the mix.
+2. **A short chord with a brushed key can be lost, though NOTES.md reads as if it's taken.** Over F, press 48 49 52 55 at 1000, release 49 at 1010, and release the rest at 1150. C E G were down alone for 140 ms, but the band stays in F. The 120 ms count from the first reading (1040), and not from the stray's release. That's as the fingerings' ticket asked in its case 5, so it isn't a bug, but NOTES.md's two lines on it could say so.
+3. **In easy fingering, a late finger and a slow lift give a wrong chord that stays.** Start, press 48 at 0 and 46 at 50, and release 48 at 600 and 46 at 750. Cm becomes Bb at 720, since the late key is a grip by itself. With 46 at 30 it stays Cm. README.md's "you can let go of Bb C one key at a time" needs them to have landed within 40 ms. It hit 17 of 2,400 chords with the slowest hand.
+4. **In any fingering, a slow lift can change a four-note chord.** Start, press 45 48 52 55 at 0, release 45 at 600, and the rest at 730. Am7 becomes C at 720, and stays. That's NOTES.md's rule. It hit 10 to 16 of 2,400 chords when the fingers lifted over 200 ms.
+5. **A style that's chosen during an ending starts the next song at the old tempo.** Start the ending at 0, choose the waltz at 100, and start again at 9000. The waltz plays at pop's 112, and not at its own 144, though it never played in the last song.
+6. **Tapping again after a short pause gives a tempo that nobody tapped.** Tap at 0, 500, 1000 and 1500, and again at 3400, 3900, 4400 and 4900. Both runs are at 120, but the tempo is 71, since a pause of up to 2 s counts as a beat. One missed tap (0, 500, 1000, 2000, 2500) gives 96.
+7. **At 8,000 frames a second, high melody notes have false tones.** They're 26 dB below key 84, and 17 dB below key 96. At 44,100 they were over 50 dB down, up to key 108.
