@@ -1,8 +1,7 @@
 # Notes
 
 ## Open questions
-- Should a melody note that's held move when the transpose changes? The ticket only says that of the band. For now it keeps its pitch, and its key's release stops it.
-- After a change of transpose, two held keys can ask for the same pitch, and a MIDI instrument couldn't tell the two apart. For now the note is stopped and started again, and belongs to the newer key, so releasing the older one does nothing. Should it sound until both are up?
+None.
 
 ## What must always hold
 1. Every note that starts is stopped exactly once, even across chord and style changes.
@@ -19,7 +18,7 @@
 12. A band whose transpose stays at 0 plays exactly as it did before there was a transpose.
 
 ## Other rules
-- A chord is read 40 ms after the last key goes down, and counts keys that have already come up again. If any have, the keys that are still down are read again once they've stayed as they are for 120 ms.
+- A chord is read 40 ms after the last key goes down, and counts keys that have already come up again. If any have, the keys that are still down are read again once they've stayed as they are for 120 ms after that reading.
 - Lifting fingers only changes the chord if the keys that are left make one, and stay as they are for 120 ms.
 - A full chord needs three different notes. If it has two names, as C6 and Am7 do, the lowest key is the root where it can be, and otherwise the name that README.md lists first wins.
 - A grip is the keys that go down during one 40 ms wait and are still down at its end, in any fingering. A wait that leaves none of them down makes no grip. A key that's pressed again with no release counts as going down.
@@ -44,7 +43,7 @@
 ### Decided by the owner
 - The melody may hold as many notes as there are voices, and the band gets what's left, which may be nothing.
 - While the band is stopped, and isn't waiting for a chord, the whole keyboard is melody. So a left-hand key can take a voice from the right hand, and keys that are held as the band starts keep their voices.
-- A chord with a brushed stray key is an unrecognized handful, until the stray is up and the rest have stayed down for 120 ms.
+- A chord with a brushed stray key is an unrecognized handful, until the stray is up and the rest have stayed down for 120 ms. If the stray was up before the first reading, those count from that reading.
 - Styles have no checksum. Only one that's cut short or malformed is refused.
 - A long note rings on through a change of style or the ending, unless its part plays again or the band stops.
 - A chord that's held still doesn't start a band that's waiting for one. Any new reading of a chord does, even one that comes from lifting a finger.
@@ -52,3 +51,5 @@
 - A fill replaces only the drums, though when voices are short its drums may take the harmony's, as any drum may.
 - Taps set the speed, and the count carries on from where it is.
 - There's no limit on one call's notes, and a refused call keeps the last block's.
+- A melody note that's held keeps its pitch when the transpose changes, and its key's release stops it.
+- If two held keys ask for the same pitch after a change of transpose, the note is stopped and started again. It belongs to the newer key, so releasing the older one does nothing.
