@@ -15,7 +15,6 @@ None.
 9. Letting go of my latest grip, however unevenly, never gives a new easy chord.
 10. Changing the fingering never itself starts or stops a note, changes the chord, or moves the beat.
 11. Transposing never changes the chord that's shown, a drum's key, or the beat.
-12. A band whose transpose stays at 0 plays exactly as it did before there was a transpose.
 
 ## Other rules
 - A chord is read 40 ms after the last key goes down, and counts keys that have already come up again. If any have, the keys that are still down are read again once they've stayed as they are for 120 ms after that reading.

@@ -153,7 +153,7 @@ Which chord a handful makes, in any fingering, and how long the fingers are wait
 - `:set_transpose` starts and stops no melody note, doesn't read the keys, and doesn't start a band that's waiting. A change by whole octaves touches no note at all.
 - A press whose note is outside 0 to 127 takes no voice.
 
-That the drums play the same notes is only tested, with voices to spare. When voices are short, a change of transpose can bring back a bass note that had lost its voice, and the drums then go without. That a band whose transpose stays at 0 plays as it always has is also only tested, against a record of 192 performances.
+That the drums play the same notes is only tested, with voices to spare. When voices are short, a change of transpose can bring back a bass note that had lost its voice, and the drums then go without.
 
 **Fills.**
 - A fill never changes the beat, the tempo, the style or the place in the song. They're just what they'd have been without it.

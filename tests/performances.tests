@@ -56,7 +56,7 @@ fn with_transposes(inputs: [TimedInput], seed: u64) -> List<TimedInput> {
 }
 
 // Mostly keys, with a button now and then. Many inputs share a frame.
-pub fn untransposed_performance(seed: u64, options: Options) -> List<TimedInput> {
+fn untransposed_performance(seed: u64, options: Options) -> List<TimedInput> {
   var rng = random.new(seed), held = List<Int>(), at = 0
   var inputs: List<TimedInput> = [TimedInput { at, input: :start(:main) }]
   while at < length(options) - 1 {
@@ -96,7 +96,7 @@ fn gesture(edit rng: random.Rng, edit held: List<Int>, split: Int) -> List<Input
 
 // A few fingers land and lift one at a time, so grips overlap and keys are brushed. The times are
 // on a grid of 20 ms, so that many fall on the very frame that a wait ends.
-pub fn untransposed_left_hand(seed: u64, options: Options) -> List<TimedInput> {
+fn untransposed_left_hand(seed: u64, options: Options) -> List<TimedInput> {
   var rng = random.new(seed), held = List<Int>(), at = 0
   var inputs: List<TimedInput> = [TimedInput { at, input: :start_on_chord(:main) }]
   while at < length(options) {

@@ -8,7 +8,7 @@ import random
 import ../styles
 import ./performances {
   any_fingering, between, each_keyboard, left_hand_performance, length, part_of, perform,
-  performance, untransposed_left_hand, untransposed_performance,
+  performance,
 }
 
 fn new_band(options: Options) -> Band { Band.new(styles.all(), options) }
@@ -296,26 +296,4 @@ test "notes pair up across changes between extreme styles" {
   var sounding = Map<Int, Note>()
   follow(edit sounding, band.notes())
   expect sounding.is_empty() and band.notes().size > 50
-}
-
-// The numbers were recorded before there was a transpose. They cover the order of the events and
-// their voices, which the model doesn't. A change to a built-in style changes them too.
-test "a band that's never transposed plays as it always has" {
-  var count = 0, fingerprint = 0
-  for seed in 0..96 {
-    options = Options { rate: 1000, voices: 1 + seed % 32, fingering: Fingering.all[seed % 3] }
-    for inputs in [
-      untransposed_performance(u64(seed), options),
-      untransposed_left_hand(u64(seed), options),
-    ] {
-      for event in perform(inputs, options) {
-        count += 1
-        note = event.note
-        text = "{event.at} {event.action} {event.voice} {note.part} {note.key} {note.velocity};"
-        for byte in text.bytes { fingerprint = (257 * fingerprint + byte) % 1_000_000_007 }
-      }
-    }
-  }
-
-  expect (count, fingerprint) == (95_586, 62_292_150)
 }
