@@ -656,3 +656,35 @@ test "an easy chord and a bass note are moved too" {
   expect on_bass.shown() == "C/E" and starts(slash, :bass) == "100+42 2100+45 3100+54"
   expect starts(slash, :harmony) == "100+54 100+57 100+62 100+66"
 }
+
+fn pop_band() -> Band { Band.new(styles.all(), Options { rate: 1000 }) }
+
+// Plays a millisecond at a time, and lists the changes of tempo, as in "500:120 3000:60".
+fn tempos_heard(inputs: [TimedInput]) -> Text {
+  var band = pop_band(), changes = List<Text>()
+  for frame in 0..=9000 {
+    before = band.tempo()
+    band.play(inputs.filter(timed => timed.at == frame), frame + 1)
+    if band.tempo() != before { changes.push("{frame}:{band.tempo()}") }
+  }
+
+  changes.join(" ")
+}
+
+fn taps_at(frames: [Int]) -> List<TimedInput> { frames.map(frame => at(frame, :tap)) }
+
+test "a short pause, a missed tap or a bounce doesn't change the tempo" {
+  expect tempos_heard(taps_at([0, 500, 1000, 1500, 3400, 3900, 4400, 4900])) == "500:120"
+  expect tempos_heard(taps_at([0, 500, 1000, 2000, 2500])) == "500:120"
+  expect tempos_heard(taps_at([0, 500, 600, 1000])) == "500:120"
+}
+
+test "a tap that's out of step is the first of a new count" {
+  expect tempos_heard(taps_at([0, 500, 1000, 2000, 3000])) == "500:120 3000:60"
+}
+
+test "a gap is in step from 3/5 to 5/3 of the average" {
+  (fourth, change) = each((2200, " 2200:82"), (1560, " 1560:115"), (2201, ""), (1559, ""))
+  expect tempos_heard(taps_at([0, 600, 1200, fourth])) == "600:100{change}"
+  expect tempos_heard(taps_at([0, 500, 1000, 1400, 2000])) == "500:120 1400:129 2000:120"
+}
