@@ -56,8 +56,35 @@ pub type Taps {
 
 pub fn Taps.new(rate: Rate) -> Taps { Taps { rate } }
 
+// Whether a gap is from 3/5 to 5/3 of the counted taps' average gap, if they have one.
+spec fn Taps.is_in_step(self, gap: Int) -> Bool {
+  if @count < 2 { return true }
+  (gaps, span) = (@count - 1, @times[0] - @times[@count - 1])
+  3 * span <= 5 * gap * gaps and 3 * gap * gaps <= 5 * span
+}
+
 // Returns the tempo of the latest taps, or none if this tap doesn't give one.
 pub fn Taps.tap(edit self, at: Frame) -> Tempo? {
+  spec since_last = at - old @times[0]
+
+  // A bounce changes nothing. Any other tap only joins the count if it's in step.
+  claim if old @count > 0 and 5 * since_last < @rate {
+    result is none and identical(self, old self)
+  } else if old @count > 0 and since_last <= 2 * @rate and (old self).is_in_step(since_last) {
+    result is not none
+      and @count == min(old @count + 1, 5)
+      and @times[0] == at
+      and every i in 1..@count { @times[i] == old @times[i - 1] }
+  } else {
+    result is none and @count == 1 and @times[0] == at
+  }
+
+  // The tempo is that of the counted taps and no others, to within half a beat a minute.
+  claim if result is some(tempo) {
+    span = at - @times[@count - 1]
+    2 * (tempo * span - 60 * @rate * (@count - 1)).abs() <= span
+  }
+
   minute = @rate * 60
   if @count > 0 {
     gap = at - @times[0]

@@ -1,3 +1,5 @@
+import random
+
 test "every tick is within a frame of its exact time" (rate: Rate, tempo: Tempo) {
   var clock = BeatClock.new(rate, tempo)
   clock.restart(7)
@@ -52,5 +54,26 @@ test "the slowest and fastest taps are at the ends of the range, at any rate" (r
 
     // A fifth of a second is rounded up to a whole frame.
     expect fast.tap(count * rate.ceil_div(5)) is some(299 | 300)
+  }
+}
+
+// The runs are broken by anything from a stray tap to a long pause, so long as it's out of step.
+test "runs of steady taps only ever give the tempo that's tapped" (rate: Rate, seed: u64) {
+  var rng = random.new(seed), taps = Taps.new(rate), at = 0
+  bounce = rate.ceil_div(5)
+  for _ in 0..20 {
+    beat = rng.between(bounce, 2 * rate)
+    expect taps.tap(at) is none
+    for _ in 0..rng.between(1, 7) {
+      at += beat
+      expect taps.tap(at) == (60 * rate).mul_div(1, beat, :half_up)
+    }
+
+    (early, late) = ((3 * beat - 1) / 5, 5 * beat / 3 + 1)
+    at += if early >= bounce and rng.chance(0.5) {
+      [early, rng.between(bounce, early)][rng.below(2)]
+    } else {
+      [late, 2 * beat, rng.between(late, 4 * rate)][rng.below(3)]
+    }
   }
 }

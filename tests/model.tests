@@ -269,10 +269,17 @@ fn Model.handle(edit self, at: Int, input: Input) {
   }
 }
 
+fn is_out_of_step(gap: Int, taps: [Int]) -> Bool {
+  gaps = List.filled_by(taps.size - 1, i => taps[i + 1] - taps[i])
+  3 * gap * gaps.size > 5 * gaps.sum() or 5 * gap * gaps.size < 3 * gaps.sum()
+}
+
 fn Model.tap(edit self, at: Int) {
   if @taps.last() is some(last) {
     if 5 * (at - last) < @options.rate { return }
-    if at - last > 2 * @options.rate { @taps.clear() }
+    if at - last > 2 * @options.rate or is_out_of_step(at - last, @taps.last_items(5)) {
+      @taps.clear()
+    }
   }
 
   @taps.push(at)
