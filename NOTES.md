@@ -15,6 +15,7 @@ None.
 9. Letting go of my latest grip, however unevenly, never gives a new easy chord.
 10. Changing the fingering never itself starts or stops a note, changes the chord, or moves the beat.
 11. Transposing never changes the chord that's shown, a drum's key, or the beat.
+12. A tapped tempo never averages in a gap that's out of step.
 
 ## Other rules
 - A chord is read 40 ms after the last key goes down, and counts keys that have already come up again. If any have, the keys that are still down are read again once they've stayed as they are for 120 ms after that reading.
@@ -36,7 +37,6 @@ None.
 - A fill only plays in the main pattern. One that's asked for in a bar's last beat takes the whole next bar. The bar after a fill, and the main pattern's first bar after the intro, open with a crash.
 - An intro or an ending that has begun is finished in its own style. A new style starts from its first bar.
 - Choosing a style sets the tempo to the style's, unless the band is playing.
-- The tapped tempo is the average of the last five taps, to the nearest whole beat a minute. A tap within 0.2 s of the last is ignored, and a pause of over 2 s starts the count again.
 - In the audio, a stopped note fades briefly, a pitch above half the rate is silent, and a loud mix is rounded off.
 
 ### Decided by the owner

@@ -52,6 +52,13 @@ To hear a whole tune, `stet run demo/main.stet` writes saints.wav.
 - The chords are major, m, 7, m7, maj7, sus4, dim, aug, m7b5, dim7, 6, m6 and sus2, in any inversion. 7, m7 and maj7 may leave out the fifth.
 - A NoteEvent has a time, a start or a stop, a voice, and a note's part, key and velocity. Drums have their General MIDI keys.
 
+## Tapping a tempo
+The tempo is the average of the taps that are counted, which are the last five at most, to the nearest whole beat a minute.
+
+- A tap less than 0.2 s after the last is a bounce, and is ignored.
+- A tap after a pause of over 2 s leaves the tempo alone, and is the first of a new count.
+- So is one that's *out of step*: the count has two taps or more, and the new gap is over 5/3 of their exact average gap, or under 3/5 of it. A missed tap doesn't slow the band, and two taps at a very different speed set that speed.
+
 ## Fingerings
 **Full** takes three or more of a chord's notes, and the bass plays its root. Keys that make a full chord make the same one in the other two fingerings.
 

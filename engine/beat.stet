@@ -89,7 +89,9 @@ pub fn Taps.tap(edit self, at: Frame) -> Tempo? {
   if @count > 0 {
     gap = at - @times[0]
     if gap < minute.ceil_div(max_tempo) { return none }  // The button bounced.
-    if gap > minute / min_tempo { @count = 0 }           // The player has started again.
+
+    // The player has paused, missed a tap or changed speed.
+    if gap > minute / min_tempo or @is_out_of_step(gap) { @count = 0 }
   }
 
   @times.copy_items(0, 1, taps_averaged - 1)
@@ -100,4 +102,13 @@ pub fn Taps.tap(edit self, at: Frame) -> Tempo? {
   if beats == 0 { return none }
   span = at - @times[beats]
   (minute * beats + span / 2) / span
+}
+
+// Both sides are multiplied out, so that the average isn't rounded.
+fn Taps.is_out_of_step(self, gap: Int) -> Bool {
+  require @count > 0 and 0 <= gap <= 2 * @rate
+
+  beats = @count - 1
+  span = @times[0] - @times[beats]
+  3 * gap * beats > 5 * span or 5 * gap * beats < 3 * span
 }

@@ -28,7 +28,18 @@ fn tempos(milliseconds: [Int]) -> List<Int> {
 
 test "uneven taps are averaged, and old ones are forgotten" {
   expect tempos([0, 480, 1020, 1490, 2000]) == [0, 125, 118, 121, 120]
-  expect tempos([0, 1000, 1500, 2000, 2500, 3000]) == [0, 60, 80, 90, 96, 120]
+  expect tempos([0, 800, 1300, 1800, 2300, 2800]) == [0, 75, 92, 100, 104, 120]
+}
+
+test "a gap is judged by the exact average of the last five taps" {
+  expect tempos([0, 1000, 1500, 2000, 2500, 3000]) == [0, 60, 0, 120, 120, 120]
+
+  // The average is 500.5, so the limits are 300.3 and 834.2.
+  expect tempos([0, 500, 1001, 1301])[3] == 0 and tempos([0, 500, 1001, 1835])[3] == 98
+
+  // The first gap no longer counts, so the average is 500.
+  expect tempos([0, 800, 1300, 1800, 2300, 2800, 3100])[6] == 133
+  expect tempos([0, 800, 1300, 1800, 2300, 2800, 3634])[6] == 0
 }
 
 test "a bounce is ignored, and a long pause starts again" {
