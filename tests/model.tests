@@ -9,7 +9,7 @@ import backingband {
 import random
 import ../styles
 import ./performances {
-  between, each_keyboard, left_hand_performance, length, part_of, performance,
+  between, button_performance, each_keyboard, left_hand_performance, length, part_of, performance,
 }
 
 const pop: Str = embed "../styles/pop.txt"
@@ -159,6 +159,7 @@ type Model {
   transport: Transport = :stopped,
   style: Int = 0,
   next_style: Int = 0,
+  is_style_newer_than_tempo: Bool = false,
   wants_ending: Bool = false,
   wants_fill: Bool = false,
   is_filling: Bool = false,
@@ -209,13 +210,18 @@ fn Model.start(edit self, at: Int, section: Section) {
 }
 
 fn Model.stop(edit self, at: Int) {
+  was_waiting = @next_style != @style
   (@transport, @style) = (:stopped, @next_style)
+  if was_waiting and @is_style_newer_than_tempo { @set_tempo(@setting("tempo")) }
   (@wants_ending, @wants_fill, @is_filling) = (false, false, false)
   @strokes.clear()
   @stop_notes(at, ringing => ringing.note.part != :melody)
 }
 
-fn Model.set_tempo(edit self, tempo: Int) { (@time, @tempo) = (@time * tempo / @tempo, tempo) }
+fn Model.set_tempo(edit self, tempo: Int) {
+  (@time, @tempo) = (@time * tempo / @tempo, tempo)
+  @is_style_newer_than_tempo = false
+}
 
 fn Model.handle(edit self, at: Int, input: Input) {
   match input {
@@ -260,7 +266,7 @@ fn Model.handle(edit self, at: Int, input: Input) {
     :tap => @tap(at)
     :set_tempo(tempo) => @set_tempo(tempo)
     :select_style(index) => {
-      @next_style = index
+      (@next_style, @is_style_newer_than_tempo) = (index, true)
       if @transport is not :playing(_) {
         @style = index
         @set_tempo(@setting("tempo"))
@@ -404,11 +410,11 @@ fn Model.play_step(edit self, at: Int, place: Position, has_crash: Bool) {
 
 fn compare_with_model(take band_styles: List<Style>, sheets: [Sheet], seed: u64) {
   options = each_keyboard(seed)
-  inputs = if each(true, false) {
-    performance(seed, options)
-  } else {
-    left_hand_performance(seed, options)
-  }
+  inputs = each(
+    performance(seed, options),
+    left_hand_performance(seed, options),
+    button_performance(seed, options),
+  )
 
   var band = Band.new(band_styles, options)
   var model = Model { options, sheets, fingering: options.fingering, transpose: options.transpose }

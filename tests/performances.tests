@@ -1,7 +1,7 @@
 // Makes long, random performances for the other tests, and plays them as a caller would.
 
 import backingband {
-  Band, Fingering, Input, Key, Note, NoteEvent, Options, Part, TimedInput, VoiceCount,
+  Band, Fingering, Input, Key, Note, NoteEvent, Options, Part, Section, TimedInput, VoiceCount,
 }
 import random
 import ../styles
@@ -118,6 +118,40 @@ fn finger_move(edit rng: random.Rng, edit held: List<Int>, split: Int) -> List<I
   key = rng.between(split - 14, split - 1)
   held.push(key)
   presses([key], 80)
+}
+
+// Many short songs, in which the buttons meet in every order. The times are on a grid of 50 ms, and
+// most tempos are fast and fit it, so that endings run out and inputs fall on their very frame.
+pub fn button_performance(seed: u64, options: Options) -> List<TimedInput> {
+  var rng = random.new(seed), inputs = List<TimedInput>(), at = 0
+  while at < length(options) - 1 {
+    for input in button(edit rng, options.split) { inputs.push(TimedInput { at, input }) }
+    if rng.chance(0.7) { at += rng.between(1, 10) * options.rate * 50 / 1000 }
+  }
+
+  inputs + [TimedInput { at: length(options) - 1, input: :all_off }]
+}
+
+fn button(edit rng: random.Rng, split: Int) -> List<Input> {
+  match rng.below(30) {
+    0..=5 => [any_start(edit rng)]
+    6..=7 => [:ending]
+    8 => [if rng.chance(0.5) { :stop } else { :all_off }]
+    9..=12 => [:select_style(rng.below(4))]
+    13..=17 => [:set_tempo([240, 300, 300][rng.below(3)])]
+    18..=23 => [:tap]
+    24..=25 => [:fill]
+    else => {
+      root = rng.between(split - 20, split - 8)
+      keys = [root, root + 4, root + 7]
+      presses(keys, 80) + releases(keys)
+    }
+  }
+}
+
+fn any_start(edit rng: random.Rng) -> Input {
+  section = Section.all[rng.below(Section.all.size)]
+  if rng.chance(0.7) { :start(section) } else { :start_on_chord(section) }
 }
 
 // These two leave out keys that are off the end of the keyboard.

@@ -7,8 +7,8 @@ import backingband {
 import random
 import ../styles
 import ./performances {
-  any_fingering, between, each_keyboard, left_hand_performance, length, part_of, perform,
-  performance,
+  any_fingering, between, button_performance, each_keyboard, left_hand_performance, length, part_of,
+  perform, performance,
 }
 
 fn new_band(options: Options) -> Band { Band.new(styles.all(), options) }
@@ -296,4 +296,35 @@ test "notes pair up across changes between extreme styles" {
   var sounding = Map<Int, Note>()
   follow(edit sounding, band.notes())
   expect sounding.is_empty() and band.notes().size > 50
+}
+
+test "however a song ends, a style that it never played has its own tempo or a later one" (
+  seed: u64,
+) {
+  options = Options { rate: 1000 }
+  inputs = button_performance(seed, options)
+  var rng = random.new(~seed), band = new_band(options)
+  tempos = styles.all().map(style => style.tempo())
+  for second in 1..20 {
+    at = second * options.rate
+    band.play(between(inputs, band.now, at), at)
+    if band.transport() is not :playing(_) { continue }
+
+    (chosen, set) = (rng.below(4), rng.between(30, 300))
+    is_set_later = rng.chance(0.3)
+    choices: List<Input> = [:set_tempo(set), :select_style(chosen)]
+    finish = [Input.stop, Input.all_off, Input.ending][rng.below(3)]
+    buttons = (if is_set_later { choices.reversed() } else { choices }) + [finish]
+
+    var tried = copy band, last_played = band.style()
+    tried.play(buttons.map(input => TimedInput { at, input }), at + 1)
+    while tried.transport() != :stopped {
+      expect tried.tempo() == set
+      last_played = tried.style()
+      tried.play([], tried.now + 100)
+    }
+
+    expect tried.style() == chosen
+    expect tried.tempo() == if is_set_later or last_played == chosen { set } else { tempos[chosen] }
+  }
 }
