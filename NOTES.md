@@ -36,7 +36,7 @@ None.
 - Asking for the ending cuts an intro short at its next barline, and cancels a wait for a chord.
 - A fill only plays in the main pattern. One that's asked for in a bar's last beat takes the whole next bar. The bar after a fill, and the main pattern's first bar after the intro, open with a crash.
 - An intro or an ending that has begun is finished in its own style. A new style starts from its first bar.
-- Choosing a style sets the tempo to the style's, unless the band is playing.
+- A tap that gives no tempo doesn't keep a waiting style from bringing its own. Choosing the same waiting style again is a new choice, so it outranks a tempo that was set in between.
 - In the audio, a stopped note fades briefly, a pitch above half the rate is silent, and a loud mix is rounded off.
 
 ### Decided by the owner

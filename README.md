@@ -52,8 +52,10 @@ To hear a whole tune, `stet run demo/main.stet` writes saints.wav.
 - The chords are major, m, 7, m7, maj7, sus4, dim, aug, m7b5, dim7, 6, m6 and sus2, in any inversion. 7, m7 and maj7 may leave out the fifth.
 - A NoteEvent has a time, a start or a stop, a voice, and a note's part, key and velocity. Drums have their General MIDI keys.
 
-## Tapping a tempo
-The tempo is the average of the taps that are counted, which are the last five at most, to the nearest whole beat a minute.
+## The tempo
+**A style** that's chosen while the band isn't playing brings its tempo at once. One that begins while the band plays on keeps the running tempo. If a different style is still waiting to begin when the band stops, for any reason, it brings its tempo on that frame, unless a tempo was set or tapped after the latest choice of style.
+
+**A tapped tempo** is the average of the taps that are counted, which are the last five at most, to the nearest whole beat a minute.
 
 - A tap less than 0.2 s after the last is a bounce, and is ignored.
 - A tap after a pause of over 2 s leaves the tempo alone, and is the first of a new count.

@@ -74,7 +74,7 @@ pub type Input =
   | tap
   | set_tempo(Tempo)
   // Chooses one of the band's styles by its position. A band that's playing changes at a barline,
-  // and keeps its tempo. Otherwise it takes the style's.
+  // and keeps its tempo. One that isn't playing, or that stops first, takes the style's.
   | select_style(Size)
   // Applies from the next reading of the left hand's keys, and doesn't cause one.
   | set_fingering(Fingering)
@@ -436,8 +436,8 @@ fn Band.handle(edit self, at: Frame, input: Input) {
       @hand.forget()
       @voices.stop_where(at, _ => true)
     }
-    :tap => if @taps.tap(at) is some(tempo) { @clock.set_tempo(tempo) }
-    :set_tempo(tempo) => @clock.set_tempo(tempo)
+    :tap => if @taps.tap(at) is some(tempo) { @set_tempo(tempo) }
+    :set_tempo(tempo) => @set_tempo(tempo)
     :select_style(index) => {
       @form.select_style(index)
       if @form.transport is not :playing(_) { @clock.set_tempo(@form.styles[index].tempo()) }
@@ -498,6 +498,11 @@ fn Band.set_transpose(edit self, at: Frame, transpose: Transpose) {
   change_chord(@bass, @harmony, edit @voices, at, before, slash.moved_by(transpose))
 }
 
+fn Band.set_tempo(edit self, tempo: Tempo) {
+  @clock.set_tempo(tempo)
+  @form.keep_own_tempo()
+}
+
 fn Band.start(edit self, at: Frame, section: Section) {
   proved require not @form.is_running()
 
@@ -511,6 +516,7 @@ fn Band.stop(edit self, at: Frame) {
   claim @voices.keeps_melody(old @voices)
   claim every voice, slot in @voices.playing { slot is none or slot == old @voices.playing[voice] }
 
+  if @form.waiting_tempo() is some(tempo) { @clock.set_tempo(tempo) }
   @form.stop()
   silence(edit @drummer, edit @bass, edit @harmony, edit @voices, at)
 }
@@ -651,9 +657,11 @@ fn Band.tick(edit self, at: Frame) {
   claim @hand.readings_left() == (old @hand).readings_left()
   claim @voices.keeps_melody(old @voices)
 
+  waiting_tempo = @form.waiting_tempo()
   @clock.advance()
   @form.advance()
   if not @form.is_running() {
+    if waiting_tempo is some(tempo) { @clock.set_tempo(tempo) }
     return silence(edit @drummer, edit @bass, edit @harmony, edit @voices, at)
   }
 

@@ -5,7 +5,7 @@
 
 must not panic
 
-import ./notes { ticks_per_beat }
+import ./notes { Tempo, ticks_per_beat }
 import ./style { Count, Drum, Header, Step, Style }
 
 pub type Section = intro | main | ending
@@ -27,6 +27,8 @@ pub type Form {
   pub readonly styles: List<Style>,
   pub readonly style: Size = 0,
   next_style: Size = 0,
+  // Whether the player has set or tapped a tempo since the latest choice of style.
+  has_own_tempo: Bool = false,
   pub readonly transport: Transport = :stopped,
   is_ending_asked: Bool = false,
   is_fill_asked: Bool = false,
@@ -89,8 +91,16 @@ pub fn Form.ask_for_ending(edit self) {
 pub fn Form.select_style(edit self, index: Size) {
   require index < @styles.size
 
-  @next_style = index
+  (@next_style, @has_own_tempo) = (index, false)
   if @transport is not :playing(_) { @style = index }
+}
+
+pub fn Form.keep_own_tempo(edit self) { @has_own_tempo = true }
+
+// Returns the tempo that a style that's waiting to begin would bring, if the band stopped now.
+pub fn Form.waiting_tempo(self) -> Tempo? {
+  if @next_style == @style or @has_own_tempo { return none }
+  @styles[@next_style].tempo()
 }
 
 // Whether two forms differ only in their fills.
@@ -98,6 +108,7 @@ pub spec fn Form.is_in_step_with(self, other: Form) -> Bool {
   identical(@styles, other.styles)
     and @style == other.style
     and @next_style == other.next_style
+    and @has_own_tempo == other.has_own_tempo
     and @transport == other.transport
     and @is_ending_asked == other.is_ending_asked
 }

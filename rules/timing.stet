@@ -54,12 +54,15 @@ spec fn Timekeeper.given(self, timed: TimedInput) -> Timekeeper {
     :start(section) => if not @form.is_running() { next = next.started(timed.at, section) }
     :start_on_chord(section) => if not @form.is_running() { next.form.wait_for_chord(section) }
     :ending => next.form.ask_for_ending()
-    :stop | :all_off => next.form.stop()
+    :stop | :all_off => {
+      if @form.waiting_tempo() is some(tempo) { next.clock.set_tempo(tempo) }
+      next.form.stop()
+    }
     :tap => {
       tapped = next.taps.tap(timed.at)
-      if tapped is some(tempo) { next.clock.set_tempo(tempo) }
+      if tapped is some(tempo) { next = next.with_tempo(tempo) }
     }
-    :set_tempo(tempo) => next.clock.set_tempo(tempo)
+    :set_tempo(tempo) => next = next.with_tempo(tempo)
     :select_style(index) => if index < @form.styles.size {
       next.form.select_style(index)
       if @form.transport is not :playing(_) { next.clock.set_tempo(@form.styles[index].tempo()) }
@@ -67,6 +70,13 @@ spec fn Timekeeper.given(self, timed: TimedInput) -> Timekeeper {
     :press(_, _) | :release(_) | :set_fingering(_) | :set_transpose(_) | :fill => {}
   }
 
+  next
+}
+
+spec fn Timekeeper.with_tempo(self, tempo: Tempo) -> Timekeeper {
+  var next = self
+  next.clock.set_tempo(tempo)
+  next.form.keep_own_tempo()
   next
 }
 
@@ -106,6 +116,10 @@ spec fn Timekeeper.ticked(self) -> Timekeeper {
   var next = self
   next.clock.advance()
   next.form.advance()
+  if not next.form.is_running() and @form.waiting_tempo() is some(tempo) {
+    next.clock.set_tempo(tempo)
+  }
+
   Timekeeper { ..next, form: next.form.without_fills() }
 }
 
