@@ -729,3 +729,88 @@ test "a stop brings a waiting style's tempo, but not that of one that has begun"
   band.play(inputs, 9000)
   expect band.style() == 1
 }
+
+// Pop's ending is then over at 4000.
+fn ending_at_120() -> List<TimedInput> { [at(0, :set_tempo(120)), at(0, :start(:ending))] }
+
+fn Band.place(self) -> (Section, Int, Int)? {
+  :playing(position) = @transport() else return none
+  (position.section, position.bar, position.tick)
+}
+
+test "a start during the ending joins two songs on the barline" {
+  var band = pop_band(), alone = pop_band()
+  start = at(each(0, 1000, 3999, 4000), :start(:main))
+  inputs = ending_at_120() + [start]
+  expect band.hear(inputs.filter(timed => timed.at < 4000), 4000)
+    == alone.hear(ending_at_120(), 4000)
+  events = band.hear(inputs.filter(timed => timed.at == 4000), 4001)
+  expect score(events, :drums) == "4000-49 4000+36 4000+42" and band.place() == (:main, 0, 0)
+  expect starts(band.hear([], 4501), :drums) == "4250+42 4500+38 4500+42"
+}
+
+test "a kept start plays a waiting style at its own tempo" {
+  var band = pop_band()
+  band.play(ending_at_120() + [at(1000, :start(:main)), at(2000, :select_style(1))], 4000)
+  expect band.tempo() == 120 and band.style() == 0
+  expect starts(band.hear([], 4417), :drums) == "4000+36 4416+37 4416+42"
+  expect band.tempo() == 144 and band.style() == 1
+}
+
+test "the latest start wins, and one on a chord waits from the ending's last frame" {
+  var band = pop_band()
+  band.play(ending_at_120() + [at(1000, :start(:intro)), at(2000, :start_on_chord(:main))], 4000)
+  expect band.place() == (:ending, 1, 95)
+  band.play([], 4001)
+  expect band.transport() == :waiting_for_chord(:main)
+  expect band.hear(press_all(4500, c_major), 4540).is_empty()
+  expect starts(band.hear([], 4541), :bass) == "4540+36"
+  expect band.place() == (:main, 0, 0) and band.shown() == "C"
+}
+
+test "a kept start on a chord needs a chord that's read after the ending has run out" {
+  (pressed, has_started) = each((3959, false), (3960, false), (3961, true))
+  var band = pop_band()
+  band.play(ending_at_120() + [at(0, :start_on_chord(:main))] + press_all(pressed, c_major), 4002)
+  expect band.shown() == "C"
+  expect if has_started {
+    band.place() == (:main, 0, 0)
+  } else {
+    band.transport() == :waiting_for_chord(:main)
+  }
+}
+
+test "a stop, all_off or asking for the ending again cancels a kept start" {
+  (button, end) = each((Input.stop, 2000), (Input.all_off, 2000), (Input.ending, 4000))
+  var band = pop_band()
+  inputs = ending_at_120() + [at(1000, :start(:intro)), at(2000, button)]
+  band.play(inputs.filter(timed => timed.at < end), end)
+  expect band.place()?.0 == :ending
+  band.play(inputs.filter(timed => timed.at == end), end + 1)
+  expect band.transport() == :stopped
+  expect band.hear([], 9001).is_empty() and band.transport() == :stopped
+
+  // Nor does it come back after the next song.
+  band.play([at(9001, :start(:ending))], 13_002)
+  expect band.transport() == :stopped
+}
+
+test "a start is kept once the ending has been asked for, and not before" {
+  start = each(600, 400)
+  var band = pop_band()
+  buttons = [at(500, :ending), at(start, :start(:intro))].sorted_by(timed => timed.at)
+  band.play([at(0, :set_tempo(120)), at(0, :start(:main))] + buttons, 2001)
+  expect band.place() == (:ending, 0, 0)
+  band.play([], 6000)
+  expect band.place() == (:ending, 1, 95)
+  band.play([], 6001)
+  expect if start == 600 { band.place() == (:intro, 0, 0) } else { band.transport() == :stopped }
+}
+
+test "a kept start of the ending plays it just once more" {
+  var band = pop_band()
+  events = band.hear(ending_at_120() + [at(1000, :start(:ending))], 20_000)
+  expect score(events.filter(event => event.note.key == 49), :drums)
+    == "2000+49 4000-49 6000+49 8000-49"
+  expect band.transport() == :stopped
+}
