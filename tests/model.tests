@@ -161,6 +161,7 @@ type Model {
   next_style: Int = 0,
   is_style_newer_than_tempo: Bool = false,
   wants_ending: Bool = false,
+  kept_start: Input? = none,
   wants_fill: Bool = false,
   is_filling: Bool = false,
   strokes: List<Stroke> = [],
@@ -205,6 +206,12 @@ fn Model.lift(edit self, at: Int, key: Int) {
 
 fn Model.is_running(self) -> Bool { @transport is :starting(_) | :playing(_) }
 
+fn Model.is_ending(self) -> Bool {
+  @wants_ending
+    or @transport == :starting(:ending)
+    or (@transport is :playing(place) and place.section == :ending)
+}
+
 fn Model.start(edit self, at: Int, section: Section) {
   (@transport, @time) = (:starting(section), at * @tempo * 24)
 }
@@ -213,7 +220,7 @@ fn Model.stop(edit self, at: Int) {
   was_waiting = @next_style != @style
   (@transport, @style) = (:stopped, @next_style)
   if was_waiting and @is_style_newer_than_tempo { @set_tempo(@setting("tempo")) }
-  (@wants_ending, @wants_fill, @is_filling) = (false, false, false)
+  (@wants_ending, @wants_fill, @is_filling, @kept_start) = (false, false, false, none)
   @strokes.clear()
   @stop_notes(at, ringing => ringing.note.part != :melody)
 }
@@ -247,10 +254,11 @@ fn Model.handle(edit self, at: Int, input: Input) {
       @held.retain(other => other != key)
       @lift(at, key)
     }
-    :start(section) => if not @is_running() { @start(at, section) }
-    :start_on_chord(section) => if not @is_running() { @transport = :waiting_for_chord(section) }
+    :start(_) | :start_on_chord(_) if @is_running() => if @is_ending() { @kept_start = input }
+    :start(section) => @start(at, section)
+    :start_on_chord(section) => @transport = :waiting_for_chord(section)
     :fill => if @is_running() { @wants_fill = true }
-    :ending => if @is_running() { @wants_ending = true } else { @stop(at) }
+    :ending => if @is_running() { (@wants_ending, @kept_start) = (true, none) } else { @stop(at) }
     :stop => @stop(at)
     :all_off => {
       @stop(at)
@@ -352,7 +360,7 @@ fn Model.tick(edit self, at: Int) {
   var has_crash = false
   if place.tick == 24 * @setting("beats") {
     was_intro = place.section == :intro
-    place = @next_bar(place) else return @stop(at)
+    place = @next_bar(place) else return @run_out(at)
     has_crash = @is_filling or (was_intro and place.section == :main)
     @is_filling = false
   }
@@ -366,6 +374,12 @@ fn Model.tick(edit self, at: Int) {
   @stop_notes(at, ringing => ringing.last_tick == ticks)
   @strokes.retain(stroke => stroke.last_tick > ticks)
   if place.tick * @setting("steps") % 24 == 0 { @play_step(at, place, has_crash) }
+}
+
+fn Model.run_out(edit self, at: Int) {
+  kept = @kept_start
+  @stop(at)
+  if kept is some(input) { @handle(at, input) }
 }
 
 fn Model.next_bar(edit self, last: Position) -> Position? {

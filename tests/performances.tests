@@ -149,7 +149,7 @@ fn button(edit rng: random.Rng, split: Int) -> List<Input> {
   }
 }
 
-fn any_start(edit rng: random.Rng) -> Input {
+pub fn any_start(edit rng: random.Rng) -> Input {
   section = Section.all[rng.below(Section.all.size)]
   if rng.chance(0.7) { :start(section) } else { :start_on_chord(section) }
 }

@@ -7,8 +7,8 @@ import backingband {
 import random
 import ../styles
 import ./performances {
-  any_fingering, between, button_performance, each_keyboard, left_hand_performance, length, part_of,
-  perform, performance,
+  any_fingering, any_start, between, button_performance, each_keyboard, left_hand_performance,
+  length, part_of, perform, performance,
 }
 
 fn new_band(options: Options) -> Band { Band.new(styles.all(), options) }
@@ -30,7 +30,7 @@ fn follow(edit sounding: Map<Int, Note>, events: [NoteEvent]) {
 
 test "every note is stopped once, in order and within the voices" (seed: u64, voices: VoiceCount) {
   options = each_keyboard(seed, voices)
-  events = perform(performance(seed, options), options)
+  events = perform(each(performance(seed, options), button_performance(seed, options)), options)
   var sounding = Map<Int, Note>()
   follow(edit sounding, events)
   expect sounding.is_empty() and events.all(event => event.voice < voices)
@@ -39,7 +39,7 @@ test "every note is stopped once, in order and within the voices" (seed: u64, vo
 
 test "the size of the blocks changes nothing" (seed: u64, voices: VoiceCount, block: u8) {
   options = each_keyboard(seed, voices)
-  inputs = performance(seed, options)
+  inputs = each(performance(seed, options), button_performance(seed, options))
   frames = (20 + Int(block)) * options.rate / 1000
   expect perform(inputs, options, frames) == perform(inputs, options)
 }
@@ -197,7 +197,7 @@ test "changing the fingering and changing it back changes nothing" (seed: u64, v
 
 test "fills move no barline, and no note of the bass or harmony" (seed: u64) {
   options = each_keyboard(seed)
-  inputs = performance(seed, options)
+  inputs = each(performance(seed, options), button_performance(seed, options))
   others = inputs.filter(timed => timed.input != :fill)
   var filled = new_band(options), plain = new_band(options)
   for block in 1..=200 {
@@ -326,5 +326,41 @@ test "however a song ends, a style that it never played has its own tempo or a l
 
     expect tried.style() == chosen
     expect tried.tempo() == if is_set_later or last_played == chosen { set } else { tempos[chosen] }
+  }
+}
+
+test "starts during an ending are the same as the last of them, sent as the ending runs out" (
+  seed: u64,
+  voices: VoiceCount,
+) {
+  options = Options { rate: 1000, voices }
+  inputs = button_performance(seed, options)
+  var rng = random.new(~seed), band = new_band(options)
+  for at in 2000..20_000 by 2000 {
+    // The hand is left time to settle, since a chord that's read on the last frame comes before a
+    // kept start, and after one that's sent.
+    band.play(between(inputs, band.now, at - 200), at)
+    if band.transport() is not :playing(_) { continue }
+
+    var asked = copy band
+    asked.play([TimedInput { at, input: :ending }], at + 1)
+    var ended = copy asked
+    while ended.transport() != :stopped { ended.play([], ended.now + 1) }
+    end = ended.now - 1
+    if end == at { continue }
+
+    frames = List.filled_by(rng.between(1, 3), _ => min(rng.between(at + 1, end + 500), end))
+    starts = frames.sorted().map(frame => TimedInput { at: frame, input: any_start(edit rng) })
+    buttons: List<Input> = [:stop, starts[starts.size - 1].input]
+    resent = buttons.map(input => TimedInput { at: end, input })
+
+    // A start of the ending runs out too in this time, which shows that it doesn't act again.
+    var kept = copy asked, sent = copy asked
+    for until in [end + 1, end + 20_000] {
+      kept.play(between(starts, kept.now, until), until)
+      sent.play(between(resent, sent.now, until), until)
+      expect kept.notes() == sent.notes() and kept.transport() == sent.transport()
+      expect kept.tempo() == sent.tempo() and kept.style() == sent.style()
+    }
   }
 }
