@@ -1,10 +1,10 @@
 # Notes
 
 ## Open questions
-None.
+- Should a chord that's read on the very frame where the ending runs out set off a kept start on a chord? For now it doesn't. A frame's reading comes before its tick, so the chord is read just before the band stops, and the band then waits for the next one.
 
 ## What must always hold
-1. Every note that starts is stopped exactly once, even across chord and style changes.
+1. Every note that starts is stopped exactly once, even across chord and style changes, and where two songs join.
 2. A handful of keys that isn't a chord leaves the previous chord playing.
 3. A fill never shifts the barline.
 4. The band never takes a voice from my melody.
@@ -16,6 +16,7 @@ None.
 10. Changing the fingering never itself starts or stops a note, changes the chord, or moves the beat.
 11. Transposing never changes the chord that's shown, a drum's key, or the beat.
 12. A tapped tempo never averages in a gap that's out of step.
+13. A kept start never cuts the ending short, and acts once at most.
 
 ## Other rules
 - A chord is read 40 ms after the last key goes down, and counts keys that have already come up again. If any have, the keys that are still down are read again once they've stayed as they are for 120 ms after that reading.
@@ -32,7 +33,6 @@ None.
 - Setting the transpose doesn't read the keys again, or start a band that's waiting for a chord. Stopping, all-off, and choosing a style or a fingering keep it.
 - When voices run out, the melody outranks the bass, then the drums, then the harmony. A note takes the oldest voice of the lowest part that doesn't outrank it, and otherwise isn't played. But the bass and the harmony never take their own voices, and nor do drums that are struck together.
 - A key that's pressed again while it's sounding is stopped, and started again at the transpose then in force, if that leaves it within 0 to 127. But a left-hand key that's still sounding from when the band was stopped just sounds on until it's released. Releasing a key that isn't down does nothing.
-- A start is ignored while the band is playing, even in its ending.
 - Asking for the ending cuts an intro short at its next barline, and cancels a wait for a chord.
 - A fill only plays in the main pattern. One that's asked for in a bar's last beat takes the whole next bar. The bar after a fill, and the main pattern's first bar after the intro, open with a crash.
 - An intro or an ending that has begun is finished in its own style. A new style starts from its first bar.

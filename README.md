@@ -37,7 +37,7 @@ To hear a whole tune, `stet run demo/main.stet` writes saints.wav.
 | Input | What it does |
 |-|-|
 | `:press(key, velocity)`, `:release(key)` | Keys are numbered as in MIDI. Those below the split choose the chord, and the rest are the melody |
-| `:start(section)` | Starts now, from `:intro`, `:main` or `:ending` |
+| `:start(section)` | Starts from `:intro`, `:main` or `:ending`, now or after an ending that's on its way |
 | `:start_on_chord(section)` | Starts when the left hand next plays a chord |
 | `:fill` | Plays a drum fill from the next beat to the end of its bar |
 | `:ending` | Plays the ending from the next barline, and then stops |
@@ -51,6 +51,9 @@ To hear a whole tune, `stet run demo/main.stet` writes saints.wav.
 - For a display, there are `band.chord`, `band.slash_chord`, `band.fingering()`, `band.transpose`, `band.tempo()`, `band.style()` and `band.transport()`.
 - The chords are major, m, 7, m7, maj7, sus4, dim, aug, m7b5, dim7, 6, m6 and sus2, in any inversion. 7, m7 and maj7 may leave out the fifth.
 - A NoteEvent has a time, a start or a stop, a voice, and a note's part, key and velocity. Drums have their General MIDI keys.
+
+## Joining two songs
+Once the ending has been asked for or started, a `:start` or `:start_on_chord` is *kept*. The ending plays whole, and the start acts on the frame where it runs out, as if it were sent just after the band had stopped there. The latest one wins, and `:stop`, `:all_off` or another `:ending` cancels it. Any other start while the band is playing is ignored.
 
 ## The tempo
 **A style** that's chosen while the band isn't playing brings its tempo at once. One that begins while the band plays on keeps the running tempo. If a different style is still waiting to begin when the band stops, for any reason, it brings its tempo on that frame, unless a tempo was set or tapped after the latest choice of style.

@@ -59,13 +59,15 @@ pub fn compile_style(text: Str) -> List<u8> fails NotationError { notation.compi
 pub type Input =
   | press(Key, Velocity)
   | release(Key)
-  // Starts the band now, unless it's already playing.
+  // Starts the band now. One that's playing ignores it, unless its ending has been asked for or
+  // started. The latest start of either kind is then kept, and acts as the ending runs out.
   | start(Section)
   // Starts the band when the left hand next plays a chord.
   | start_on_chord(Section)
   // Plays a drum fill from the next beat to the end of its bar.
   | fill
-  // Plays the ending from the next barline, and then stops.
+  // Plays the ending from the next barline, and then stops. It cancels a kept start, as the next
+  // two do.
   | ending
   // Stops the band now, and leaves the melody sounding.
   | stop
@@ -426,8 +428,10 @@ fn Band.handle(edit self, at: Frame, input: Input) {
       @hand.release(at, key)
       @stop_key(at, key)
     }
-    :start(section) => if not @form.is_running() { @start(at, section) }
-    :start_on_chord(section) => if not @form.is_running() { @form.wait_for_chord(section) }
+    :start(section) if @form.is_running() => @form.keep_start(:starting(section))
+    :start(section) => @start(at, section)
+    :start_on_chord(section) if @form.is_running() => @form.keep_start(:waiting_for_chord(section))
+    :start_on_chord(section) => @form.wait_for_chord(section)
     :fill => @form.ask_for_fill()
     :ending => @form.ask_for_ending()
     :stop => @stop(at)
@@ -660,8 +664,11 @@ fn Band.tick(edit self, at: Frame) {
   waiting_tempo = @form.waiting_tempo()
   @clock.advance()
   @form.advance()
-  if not @form.is_running() {
+
+  // The ending has run out. If a kept start begins the next song, its first tick is on this frame.
+  if @form.transport is not :playing(_) {
     if waiting_tempo is some(tempo) { @clock.set_tempo(tempo) }
+    if @form.is_running() { @clock.restart(at) }
     return silence(edit @drummer, edit @bass, edit @harmony, edit @voices, at)
   }
 

@@ -22,6 +22,9 @@ fn Position.is_inside(self, header: Header) -> Bool {
 // While the band is playing, the position is that of its latest tick.
 pub type Transport = stopped | waiting_for_chord(Section) | starting(Section) | playing(Position)
 
+// Where a band can be between two songs.
+pub type Standby = Transport where it is not :playing(_)
+
 // The place is always inside the style that's in use, even just after a change of style.
 pub type Form {
   pub readonly styles: List<Style>,
@@ -31,6 +34,8 @@ pub type Form {
   has_own_tempo: Bool = false,
   pub readonly transport: Transport = :stopped,
   is_ending_asked: Bool = false,
+  // What the transport becomes when the ending runs out. Only a kept start makes it anything else.
+  pub readonly after_ending: Standby = :stopped,
   is_fill_asked: Bool = false,
   is_filling: Bool = false,
   // Whether this bar follows the intro or a fill, and so opens with a cymbal.
@@ -76,8 +81,14 @@ pub fn Form.start(edit self, section: Section) { @transport = :starting(section)
 
 pub fn Form.wait_for_chord(edit self, section: Section) { @transport = :waiting_for_chord(section) }
 
+// Keeps a start for when the ending runs out, or ignores it if no ending is on its way.
+pub fn Form.keep_start(edit self, start: Standby) {
+  is_in_ending = @transport is :starting(:ending) | :playing(Position { section: :ending, .. })
+  if @is_ending_asked or is_in_ending { @after_ending = start }
+}
+
 pub fn Form.stop(edit self) {
-  @transport = :stopped
+  (@transport, @after_ending) = (:stopped, :stopped)
   @style = @next_style
   (@is_ending_asked, @is_fill_asked, @is_filling, @has_crash) = (false, false, false, false)
 }
@@ -85,7 +96,7 @@ pub fn Form.stop(edit self) {
 pub fn Form.ask_for_fill(edit self) { @is_fill_asked = @is_running() }
 
 pub fn Form.ask_for_ending(edit self) {
-  if @is_running() { @is_ending_asked = true } else { @stop() }
+  if @is_running() { (@is_ending_asked, @after_ending) = (true, :stopped) } else { @stop() }
 }
 
 pub fn Form.select_style(edit self, index: Size) {
@@ -111,6 +122,7 @@ pub spec fn Form.is_in_step_with(self, other: Form) -> Bool {
     and @has_own_tempo == other.has_own_tempo
     and @transport == other.transport
     and @is_ending_asked == other.is_ending_asked
+    and @after_ending == other.after_ending
 }
 
 pub spec fn Form.without_fills(self) -> Form {
@@ -126,7 +138,7 @@ pub fn advance_both(edit one: Form, edit other: Form) {
   other.advance()
 }
 
-// Moves on by one tick. The band stops when the ending runs out.
+// Moves on by one tick. When the ending runs out, the band stops, and then any kept start acts.
 pub fn Form.advance(edit self) {
   // No bar is cut short or stretched.
   claim if old @transport is :playing(last) and @transport is :playing(next) {
@@ -150,7 +162,7 @@ pub fn Form.advance(edit self) {
 }
 
 fn Form.cross_barline(edit self, last: Position) {
-  (section, bar) = @bar_after(last) else return @stop()
+  (section, bar) = @bar_after(last) else return @run_out()
   @has_crash = @is_filling or (last.section is :intro and section is :main)
   @is_filling = false
 
@@ -158,6 +170,12 @@ fn Form.cross_barline(edit self, last: Position) {
   changes_style = @next_style != @style and (section is :main or bar == 0)
   if changes_style { @style = @next_style }
   @transport = :playing(Position { section, bar: if changes_style { 0 } else { bar }, tick: 0 })
+}
+
+fn Form.run_out(edit self) {
+  next = @after_ending
+  @stop()
+  @transport = next
 }
 
 fn Form.bar_after(self, last: Position) -> (Section, Size)? {

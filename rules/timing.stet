@@ -51,8 +51,12 @@ spec fn Timekeeper.given(self, timed: TimedInput) -> Timekeeper {
   opaque
   var next = Timekeeper { ..self, hand: moved(@hand, @split, timed) }
   match timed.input {
-    :start(section) => if not @form.is_running() { next = next.started(timed.at, section) }
-    :start_on_chord(section) => if not @form.is_running() { next.form.wait_for_chord(section) }
+    :start(section) if @form.is_running() => next.form.keep_start(:starting(section))
+    :start(section) => next = next.started(timed.at, section)
+    :start_on_chord(section) if @form.is_running() => {
+      next.form.keep_start(:waiting_for_chord(section))
+    }
+    :start_on_chord(section) => next.form.wait_for_chord(section)
     :ending => next.form.ask_for_ending()
     :stop | :all_off => {
       if @form.waiting_tempo() is some(tempo) { next.clock.set_tempo(tempo) }
@@ -116,8 +120,9 @@ spec fn Timekeeper.ticked(self) -> Timekeeper {
   var next = self
   next.clock.advance()
   next.form.advance()
-  if not next.form.is_running() and @form.waiting_tempo() is some(tempo) {
-    next.clock.set_tempo(tempo)
+  if next.form.transport is not :playing(_) {
+    if @form.waiting_tempo() is some(tempo) { next.clock.set_tempo(tempo) }
+    if next.form.is_running() { next.clock.restart(@clock.next_tick) }
   }
 
   Timekeeper { ..next, form: next.form.without_fills() }
