@@ -7,9 +7,9 @@ const drums: List<Text> = [
   "kick", "snare", "rim", "hat", "open_hat", "low_tom", "high_tom", "crash",
 ]
 
-// Returns a second of audio, in which one drum plays one `x`.
-fn one_hit(drum: Str, rate: Int) -> List<i16> {
-  rows = ["intro", "main", "fill", "ending"].map(section => "{section}\n{drum} x...\n")
+// Returns a second of audio, in which one drum plays one hit.
+fn one_hit(drum: Str, rate: Int, symbol: Str = "x") -> List<i16> {
+  rows = ["intro", "main", "fill", "ending"].map(section => "{section}\n{drum} {symbol}...\n")
   style = Style.decode(compile_style("tempo 112\nbeats 4\nsteps 1\n{rows.join("")}"))
   var band = Band.new([style], Options { rate }), synth = Synth.new(rate)
   var samples = List.filled(rate, i16(0))
@@ -86,4 +86,26 @@ test "each drum is as loud at the common rates as at 44,100" {
   for rate in [48_000, 88_200, 96_000, 192_000] {
     expect_same_level(level_of(one_hit(drum, rate), rate), usual)
   }
+}
+
+type HighRate = Int where 44_100 <= it <= 192_000
+
+test "any hit is as loud at any rate up to 192,000" (rate: HighRate, choice: u8, is_accent: Bool) {
+  (drum, symbol) = (drums[choice % 8], if is_accent { "X" } else { "x" })
+  usual = level_of(one_hit(drum, 44_100, symbol), 44_100)
+  expect_same_level(level_of(one_hit(drum, rate, symbol), rate), usual)
+}
+
+// A change to a drum's patch changes these numbers too.
+test "the drums' samples at 44,100 and below are the ones on record" {
+  (rate, recorded) =
+    each((8000, 386_070_396), (22_050, 16_518_676), (44_099, 213_456_977), (44_100, 301_880_275))
+  var checksum = 0
+  for drum in drums {
+    for sample in one_hit(drum, rate) {
+      checksum = (257 * checksum + sample).floor_mod(1_000_000_007)
+    }
+  }
+
+  expect checksum == recorded
 }
