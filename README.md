@@ -48,6 +48,7 @@ To hear a whole tune, `stet run demo/main.stet` writes saints.wav.
 | `:set_transpose(semitones)` | Sets the transpose, from -12 to 12. It's the new value, and not a step |
 
 - `Band.new(styles, Options { rate: 48_000, voices: 8, split: 55, fingering: :easy, transpose: 2 })` changes the defaults, which are 44,100 frames a second, 16 voices (of at most 32), middle C, full fingering and a transpose of 0. Give `Synth.new` the same rate. If you only want notes, a rate of 1,000 counts in milliseconds.
+- From 44,100 to 192,000 frames a second, a drum hit's sound below 16 kHz is within 2 dB of what it is at 44,100, and the whole of it is at most 2 dB louder. Outside that range the mix may differ, and at low rates high notes have false tones.
 - For a display, there are `band.chord`, `band.slash_chord`, `band.fingering()`, `band.transpose`, `band.tempo()`, `band.style()` and `band.transport()`.
 - The chords are major, m, 7, m7, maj7, sus4, dim, aug, m7b5, dim7, 6, m6 and sus2, in any inversion. 7, m7 and maj7 may leave out the fifth.
 - A NoteEvent has a time, a start or a stop, a voice, and a note's part, key and velocity. Drums have their General MIDI keys.

@@ -8,7 +8,9 @@ pub const max_frame = 1 << 55
 
 // Frames in a second. For audio it's the sample rate. A caller that only wants notes can count in
 // anything from milliseconds to microseconds.
-pub type Rate = Int where 1_000 <= it <= 1_000_000
+pub type Rate = Int where 1_000 <= it <= max_rate
+
+pub const max_rate = 1_000_000
 
 // As in MIDI's clock. It divides into both sixteenth notes and triplets.
 pub const ticks_per_beat = 24

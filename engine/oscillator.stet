@@ -1,8 +1,9 @@
 // One voice's sound. It's made in chunks of a fixed size, counted from the start of its note, so
 // the inner loop is all vector arithmetic and the sound doesn't depend on the caller's block size.
 
+import math { pi }
 import random
-import ./notes { Note, Rate }
+import ./notes { Note, Rate, max_rate }
 import ./patches { Curve, patch_for }
 
 const chunk_size = 64
@@ -36,6 +37,8 @@ pub type Oscillator {
   phase: F64 = 0.0,
   bend_phase: F64 = 0.0,
   noise_seed: u32 = 1,
+  // How many frames have been taken from the latest piece of noise.
+  noise_used: Size = 0,
   // Where the last chunk left off. The next one slides from these, so that nothing clicks.
   last_tone: F32 = 0.0,
   last_noise: F32 = 0.0,
@@ -89,12 +92,12 @@ fn Oscillator.has_died(self) -> Bool {
 }
 
 // Adds the voice's next frames to a mix.
-pub simd fn Oscillator.add_to(edit self, edit mix: [F32]) {
+pub simd fn Oscillator.add_to(edit self, edit mix: [F32], hiss: Hiss) {
   var done: Size = 0
   while done < mix.size {
     if @used == chunk_size {
       if @has_died() { return }
-      @make_chunk()
+      @make_chunk(hiss)
     }
 
     count = min(chunk_size - @used, mix.size - done)
@@ -110,16 +113,19 @@ inline fn add(samples: [F32], edit mix: [F32]) {
   for i in 0..mix.size { mix[i] += samples[i] }
 }
 
-inline fn Oscillator.make_chunk(edit self) {
+inline fn Oscillator.make_chunk(edit self, hiss: Hiss) {
   step = @cycles_per_frame * @pitch.value
   bend_step = step * @ratio
   (phase, bend_phase, depth) = (F32(@phase), F32(@bend_phase), F32(@depth.value))
   (tone, noise) = (F32(@tone.value), F32(@noise.value))
   (last_tone, last_noise, leftover) = (@last_tone, @last_noise, @leftover)
 
-  // Each chunk takes its noise from a new place in the table, so a cymbal doesn't audibly repeat.
-  @noise_seed = (@noise_seed *% 1_664_525) +% 1_013_904_223
-  hiss = noise_table[@noise_seed >> 20..][..chunk_size]
+  // Each piece of noise comes from a new place in the table, so a cymbal doesn't audibly repeat.
+  in_piece = @noise_used % hiss.piece_size
+  if in_piece < chunk_size { @noise_seed = (@noise_seed *% 1_664_525) +% 1_013_904_223 }
+  place = Int(@noise_seed >> 20) * hiss.piece_size / chunk_size
+  noise_samples = hiss.samples[place + in_piece..][..chunk_size]
+  @noise_used = in_piece + chunk_size
 
   for i in 0..chunk_size {
     frame = frame_numbers[i]
@@ -127,7 +133,7 @@ inline fn Oscillator.make_chunk(edit self) {
     bend = depth * sine(bend_phase + frame * F32(bend_step))
     wave = sine(phase + frame * F32(step) + bend)
     @chunk[i] = wave * (last_tone + (tone - last_tone) * progress)
-      + hiss[i] * (last_noise + (noise - last_noise) * progress)
+      + noise_samples[i] * (last_noise + (noise - last_noise) * progress)
       + leftover * (1.0 - progress)
   }
 
@@ -157,11 +163,16 @@ fn count_frames() -> [F32; chunk_size] {
   numbers
 }
 
-// Differences of white noise, which keeps the hiss and takes out the rumble.
-const noise_table: [F32; 4096 + chunk_size] = make_noise()
+const table_size = 4096 + chunk_size
 
-fn make_noise() -> [F32; 4096 + chunk_size] {
-  var rng = random.new(1), samples = [F32(0.0); 4096 + chunk_size], last = 0.0
+// Differences of white noise, which keeps the hiss and takes out the rumble.
+const noise_table: [F32; table_size] = make_noise()
+
+// The rate at which that table sounds as it's meant to.
+const noise_rate = 44_100
+
+fn make_noise() -> [F32; table_size] {
+  var rng = random.new(1), samples = [F32(0.0); table_size], last = 0.0
   for edit sample in samples {
     white = 2.0 * rng.float() - 1.0
     sample = F32(0.7 * white - 0.55 * last)
@@ -169,4 +180,39 @@ fn make_noise() -> [F32; 4096 + chunk_size] {
   }
 
   samples
+}
+
+// The noise table, as it's played at some rate. Played any faster than its own, most of its energy
+// would be too high to hear, so it's stretched to keep its pitch.
+pub type Hiss {
+  // How many frames a chunk's worth of the table now lasts.
+  piece_size: Int where chunk_size <= it <= chunk_size * max_rate / noise_rate,
+  samples: List<F32>,
+} where samples.size == table_size * piece_size / chunk_size + chunk_size
+
+pub fn Hiss.new(rate: Rate) -> Hiss {
+  piece_size = max(chunk_size, chunk_size * rate / noise_rate)
+  samples = List.filled_by(table_size * piece_size / chunk_size + chunk_size, frame => {
+    noise_between(
+      frame * chunk_size / piece_size,
+      F64(frame * chunk_size % piece_size) / F64(piece_size),
+    )
+  })
+
+  Hiss { piece_size, samples }
+}
+
+// Returns the noise a fraction of a sample after one of the table's, by a Lanczos filter over the
+// nearest eight. A straight line between two would dull it.
+fn noise_between(index: Size, past: F64) -> F32 {
+  if past == 0.0 { return noise_table[index % table_size] }
+
+  var sum = 0.0
+  for offset in -3..=4 {
+    angle = pi * (F64(offset) - past)
+    weight = 4.0 * angle.sin() * (angle / 4.0).sin() / (angle * angle)
+    sum += weight * F64(noise_table[(index + offset).floor_mod(table_size)])
+  }
+
+  F32(sum)
 }

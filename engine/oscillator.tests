@@ -1,9 +1,11 @@
 import math { tau }
 import ./notes { Key, Part }
 
+const hiss = Hiss.new(16_000)
+
 fn Oscillator.listen(edit self, frames: Size) -> List<F32> {
   var mix = List.filled(frames, F32(0.0))
-  @add_to(edit mix)
+  @add_to(edit mix, hiss)
   mix
 }
 

@@ -3,7 +3,7 @@
 must only panic explicitly
 
 import ./notes { Frame, NoteEvent, Rate, max_voices }
-import ./oscillator { Oscillator }
+import ./oscillator { Hiss, Oscillator }
 
 // How many frames are mixed at a time, on the stack.
 const mix_size = 256
@@ -13,6 +13,7 @@ const volume = 0.65
 
 pub type Synth {
   rate: Rate,
+  hiss: Hiss,
   // The first frame that hasn't been rendered.
   pub readonly now: Frame = 0,
   oscillators: [Oscillator; max_voices] = [Oscillator.silent(); max_voices],
@@ -27,7 +28,7 @@ MistimedNote is Shown {
   }
 }
 
-pub fn Synth.new(rate: Rate = 44_100) -> Synth { Synth { rate } }
+pub fn Synth.new(rate: Rate = 44_100) -> Synth { Synth { rate, hiss: Hiss.new(rate) } }
 
 // Fills `samples` with the frames from `now` on. The notes have to be in order, and inside those
 // frames. A call that fails changes nothing.
@@ -84,7 +85,7 @@ fn Synth.mix(edit self, edit samples: [i16]) {
   for start in 0..samples.size by mix_size {
     count = min(mix_size, samples.size - start)
     var mix = [F32(0.0); mix_size]
-    for edit oscillator in @oscillators { oscillator.add_to(edit mix[..count]) }
+    for edit oscillator in @oscillators { oscillator.add_to(edit mix[..count], @hiss) }
     limit(mix[..count], edit samples[start..start + count])
   }
 }

@@ -4,8 +4,13 @@ fn event(at: Frame, action: Action, voice: Voice = 0) -> NoteEvent {
   NoteEvent { at, action, voice, note: Note { part: :melody, key: 69, velocity: 127 } }
 }
 
-fn render_in_blocks(events: [NoteEvent], frames: Size, block: Size) -> List<i16> {
-  var synth = Synth.new(8000), samples = List.filled(frames, i16(-1))
+fn render_in_blocks(
+  events: [NoteEvent],
+  frames: Size,
+  block: Size,
+  rate: Rate = 8000,
+) -> List<i16> {
+  var synth = Synth.new(rate), samples = List.filled(frames, i16(-1))
   for start in 0..frames by block {
     end = min(start + block, frames)
     synth.render(events.filter(each => start <= each.at < end), edit samples[start..end])
@@ -26,6 +31,13 @@ test "a note starts on its own frame, at concert pitch, and leaves silence" {
 test "any notes give the same audio in blocks of any size" (drawn: List<NoteEvent>, block: u8) {
   events = drawn.map(each => NoteEvent { ..each, at: each.at % 600 }).sorted_by(each => each.at)
   expect render_in_blocks(events, 600, 1 + Int(block)) == render_in_blocks(events, 600, 600)
+}
+
+test "stretched noise is the same in blocks of any size too, up to the highest rate" {
+  rate = each(48_000, 192_000, 1_000_000)
+  crash = NoteEvent { ..event(5, :start), note: Note { part: :drums, key: 49, velocity: 127 } }
+  expect render_in_blocks([crash], 5000, each(1, 63, 100), rate)
+    == render_in_blocks([crash], 5000, 5000, rate)
 }
 
 test "a mix that's too loud is limited, and doesn't wrap around" {
