@@ -94,7 +94,9 @@ fn main() {
 }
 ```
 
-Keys that go down together, and are still down when they're read 40 ms later, are a grip. Lifting fingers only gives an easy chord if what's left is exactly the latest grip. So you can let go of Bb C one key at a time and stay in Cm, or press F before you let go of C and get F.
+Keys that go down together, and are still down when they're read 40 ms later, are a grip. Lifting fingers only gives an easy chord if what's left is exactly the latest grip. So you can press F before you let go of C and get F, or let go of Bb C one key at a time and stay in Cm, provided that the two went down within 40 ms of each other.
+
+A key that lands later than that is a grip by itself. If Bb lands 50 ms after C, and is left down alone for over 120 ms as the hand lifts, Cm becomes Bb, since the keys can't tell that from a change to Bb.
 
 **On-bass** reads chords as full does, and the lowest key gives the bass note. After E G C, `band.chord` is C, and `band.slash_chord` prints as "C/E" and has a `bass_note` of 4, counting from C as 0. There's no slash when the bass note is the root.
 

@@ -384,6 +384,14 @@ test "what's left of a grip as it lifts isn't an easy chord" {
   expect chords_heard(major, :easy) == "40:C"
 }
 
+test "a finger that lands late is a grip by itself, so a slow lift can leave its chord" {
+  (late, last_up, expected) =
+    each((40, 750, "80:Cm"), (50, 720, "40:C 90:Cm"), (50, 750, "40:C 90:Cm 720:Bb"))
+  inputs =
+    press_all(0, [48]) + press_all(late, [46]) + release_all(600, [48]) + release_all(last_up, [46])
+  expect chords_heard(inputs, :easy) == expected
+}
+
 test "an easy chord is found even if it overlaps the last one" {
   both = press_all(0, [48]) + press_all(1000, [53])
   expect chords_heard(both + release_all(1100, [48]), :easy) == "40:C 1220:F"
