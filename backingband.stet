@@ -152,6 +152,10 @@ pub type Band {
   claim @form.transport is :playing(_) or (@bass.ticks_left == 0 and @harmony.ticks_left == 0)
   // Only a tick changes that count. No input or change of chord can prolong a note.
   claim every method except [play, run_until, tick] { @has_counted(old self, 0) }
+  // Only an input can leave a start to be kept.
+  claim every method except [play, handle] {
+    @form.after_ending is :stopped or @form.after_ending == old @form.after_ending
+  }
 
 // Returns a band that's stopped, with the first style selected.
 pub fn Band.new(take styles: List<Style>, options: Options = Options {}) -> Band {
@@ -317,6 +321,8 @@ spec fn Band.history(self) -> [NoteEvent] { @voices.earlier_events + @voices.eve
 
 spec fn Band.is_idle(self) -> Bool { not @form.is_running() and @hand.settles_at() is none }
 
+spec fn Band.is_ending(self) -> Bool { @form.is_running() and not @form.plays_on() }
+
 spec fn Band.is_silent(self) -> Bool {
   every slot in @voices.playing { slot is none }
 }
@@ -376,6 +382,19 @@ fn Band.handle(edit self, at: Frame, input: Input) {
       and if (transpose - old @transpose) % 12 == 0 { identical(@voices, old @voices) }
   } else {
     @transpose == old @transpose
+  }
+
+  // A start touches no note and no beat of a song that's under way. It's kept if that song is
+  // ending.
+  claim if input is :start(_) | :start_on_chord(_) and (old @form).is_running() {
+    identical(self, Band { ..old self, form: @form }) and @form.is_same_song(old @form)
+  }
+
+  claim @form.after_ending == match input {
+    :start(section) if (old self).is_ending() => :starting(section)
+    :start_on_chord(section) if (old self).is_ending() => :waiting_for_chord(section)
+    :ending | :stop | :all_off => :stopped
+    else => old @form.after_ending
   }
 
   claim if input is :all_off { @is_idle() and @is_silent() }
@@ -452,8 +471,39 @@ fn Band.handle(edit self, at: Frame, input: Input) {
 }
 
 fn Band.press(edit self, at: Frame, key: Key, velocity: Velocity) {
+  spec is_heard = key >= old @split or old @form.transport is :stopped
+
+  claim if not is_heard { identical(self, Band { ..old self, hand: @hand }) }
+  claim @voices.melody_voices() <= (old @voices).melody_voices() + 1
+  claim if (old @voices).melody_voices() < @voices.count {
+    every voice, slot in old @voices.playing {
+      if slot is some(note)
+          and note.part is :melody
+          and old @pressed_for[note.key] != key
+          and note.key != key + @transpose {
+        @voices.keeps(old @voices, voice) and @pressed_for[note.key] == old @pressed_for[note.key]
+      }
+    }
+  }
+
+  claim @voices.adds_to_melody(
+    old @voices,
+    event => event.at == at
+      and (event.action is :stop
+        or (event.note.key == key + @transpose and event.note.velocity == velocity)),
+  )
+
+  // The new note is this key's, and every other note is an old one with its old key.
   claim every voice, slot in @voices.playing {
-    if slot is some(note) and note.key != key + @transpose { slot == old @voices.playing[voice] }
+    if slot is some(note) and note.key != key + @transpose {
+      slot == old @voices.playing[voice] and @pressed_for[note.key] == old @pressed_for[note.key]
+    }
+  }
+
+  claim every slot in @voices.playing {
+    if is_heard and slot is some(note) and note.part is :melody {
+      (@pressed_for[note.key] == key) == (note.key == key + @transpose)
+    }
   }
 
   // A note that would fall outside 0 to 127 takes no voice. Only that key's own last note may end.
@@ -484,6 +534,14 @@ fn Band.stop_key(edit self, at: Frame, key: Key) {
     old @voices,
     event => event.at == at and event.action is :stop and (old self).sounds(key, event.note.key),
   )
+  claim @voices.melody_voices() <= (old @voices).melody_voices()
+  claim every voice, slot in old @voices.playing {
+    if slot is some(note) and note.part is :melody and @pressed_for[note.key] == key {
+      @voices.playing[voice] is none
+    } else {
+      @voices.keeps(old @voices, voice)
+    }
+  }
 
   @voices.stop_where(at, note => note.part is :melody and @pressed_for[note.key] == key)
 }
@@ -589,7 +647,7 @@ fn Band.run_until(edit self, until: Frame) {
   claim @voices.keeps_melody(old @voices)
 
   loop {
-    decreases (@hand.readings_left(), max(0, until - @clock.next_tick))
+    decreases (@hand.readings_left(), @form.restarts_left(), max(0, until - @clock.next_tick))
     invariant identical(@hand.rested_until(until), (old @hand).rested_until(until))
     invariant identical(@timekeeper().run_until(until), (old self).timekeeper().run_until(until))
     invariant (@hand.chord_read_before(until) else @slash_chord)
@@ -646,7 +704,7 @@ fn Band.tick(edit self, at: Frame) {
   claim if @form.step() is some(step) { @has_begun(step) }
 
   // No note ends early, unless a new step replaces it or takes its voice, or the song ends.
-  claim if @form.is_running() and @form.step() is none {
+  claim if @form.transport is :playing(_) and @form.step() is none {
     every voice, slot in old @voices.playing {
       if slot is some(note) and (old self).ticks_left(note) > 1 {
         @voices.keeps(old @voices, voice)
@@ -654,7 +712,19 @@ fn Band.tick(edit self, at: Frame) {
     }
   }
 
-  claim @clock.next_tick > old @clock.next_tick
+  // An ending is played to its last tick. Only then does a kept start act, and that uses it up.
+  claim if (old @form).has_played_ending() {
+    @form.transport == old @form.after_ending and @form.after_ending is :stopped
+  } else {
+    @form.transport is :playing(_)
+      and @form.after_ending == old @form.after_ending
+      and @tempo() == (old self).tempo()
+      and if old @form.transport is :playing(last) and last.section is :ending {
+        @form.continues_ending(old @form)
+      }
+  }
+
+  claim if @form.transport is :starting(_) { @clock.next_tick == at } else { @clock.next_tick > at }
   claim if (old @form).plays_on() { @form.plays_on() }
   claim if (old @form).is_steady() { @keeps_barlines(old self) }
   claim identical(@timekeeper(), (old self).timekeeper().ticked())

@@ -73,6 +73,32 @@ pub spec fn Form.plays_on(self) -> Bool {
   }
 }
 
+// Whether the latest tick was the last of the ending's last bar.
+pub spec fn Form.has_played_ending(self) -> Bool {
+  @transport is :playing(position)
+    and position.section is :ending
+    and position.bar == @header().ending_bars - 1
+    and position.tick == 24 * @header().beats_per_bar - 1
+}
+
+// Whether this is the tick after `before`'s, in the same ending.
+pub spec fn Form.continues_ending(self, before: Form) -> Bool {
+  ticks = 24 * @header().beats_per_bar
+  before.transport is :playing(last)
+    and @transport is :playing(next)
+    and @style == before.style
+    and next.section is :ending
+    and next.bar * ticks + next.tick == last.bar * ticks + last.tick + 1
+}
+
+// Whether two forms differ only in their kept starts.
+pub spec fn Form.is_same_song(self, other: Form) -> Bool {
+  identical(self, Form { ..other, after_ending: @after_ending })
+}
+
+// How many more times the beat can start afresh with no input.
+pub spec fn Form.restarts_left(self) -> Int { Int(@after_ending is not :stopped) }
+
 pub spec fn Form.is_steady(self) -> Bool {
   @transport is :playing(_) and @plays_on() and @style == @next_style
 }

@@ -92,7 +92,7 @@ spec fn Timekeeper.started(self, at: Frame, section: Section) -> Timekeeper {
 }
 
 spec fn Timekeeper.run_until(self, until: Frame) -> Timekeeper {
-  decreases (@hand.readings_left(), max(0, until - @clock.next_tick))
+  decreases (@hand.readings_left(), @form.restarts_left(), max(0, until - @clock.next_tick))
 
   is_ticking = @form.is_running() and @clock.next_tick < until
   if @hand.settles_at() is some(at) and at < until and not (is_ticking and @clock.next_tick < at) {
@@ -131,7 +131,11 @@ spec fn Timekeeper.ticked(self) -> Timekeeper {
 // Stopping on the way, as the band does to take in a fill, makes no difference.
 proof fn pausing_changes_nothing(keeper: Timekeeper, pause: Frame, until: Frame) {
   require pause <= until
-  decreases (keeper.hand.readings_left(), max(0, pause - keeper.clock.next_tick))
+  decreases (
+    keeper.hand.readings_left(),
+    keeper.form.restarts_left(),
+    max(0, pause - keeper.clock.next_tick),
+  )
 
   claim identical(keeper.run_until(pause).run_until(until), keeper.run_until(until))
 
