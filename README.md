@@ -177,6 +177,12 @@ That the drums play the same notes is only tested, with voices to spare. When vo
 
 What a fill plays, and that it leaves the bass and harmony alone, are only tested.
 
+**Joining songs.**
+- A start that's sent while the band is playing touches no note, and doesn't move the beat or the place in the song. It's kept just when the ending has been asked for or started, in place of any earlier one. `:stop`, `:all_off` and `:ending` cancel it, and no other input changes it.
+- Each tick of an ending leads to its next, up to the last of its last bar. Only then does a kept start act, on the frame where the ending runs out, and that uses it up.
+
+**Taps.** A bounce changes nothing. A tap that's out of step, or follows a pause of over 2 s, gives no tempo and starts a new count. Any other tap after the first gives the average of the counted taps, to the nearest whole beat a minute.
+
 **The band's notes.**
 - Each bass or harmony note that's sounding is a note of the current chord, moved by the transpose.
 - A change of chord or transpose holds each note that the pattern would also be playing in the new chord, unless the bass needs a harmony note's voice and none is free.
@@ -196,9 +202,9 @@ A silent band would meet all of those. It's only tested that the style's notes a
 `Band.new` panics if it's given no styles. A Synth panics after 2^55 frames, which is over a thousand years. The built-in styles panic if their own text or bytes are refused, which a test rules out.
 
 ## What's only tested
-Besides what's named above, these are only tested: the audio, the tapped tempo, the style notation, the order of the sections, and that the size of the blocks makes no difference.
+Besides what's named above, these are only tested: the audio and the drums' levels, the tempo that a style brings, the style notation, the order of the sections, and that the size of the blocks makes no difference.
 
-tests/rules.tests tries the rules on notes, voices, the melody, fumbled and slapped chords, grips, fingerings, transposes and fills on random performances. tests/model.tests compares the frame, key and velocity of every start and stop with a plain model of the band, for built-in and random styles, with voices to spare. Both run at rates from 1,000 to 1,000,000, with any split, in every fingering, and with changes of transpose.
+tests/rules.tests tries the rules on notes, voices, the melody, fumbled and slapped chords, grips, fingerings, transposes, fills, kept starts and waiting styles on random performances. tests/model.tests compares the frame, key and velocity of every start and stop with a plain model of the band, for built-in and random styles, with voices to spare. Both run at rates from 1,000 to 1,000,000, with any split, in every fingering, and with changes of transpose. tests/drums.tests measures each drum's level at rates from 44,100 to 192,000.
 
 ## Speed
-`stet build bench/main.stet -o tmp/bench` builds a benchmark that plays an hour at 48 kHz, in blocks of 128 frames. On one core with AVX-512, the notes took 0.05 s. With audio it took 2.4 s, or 7 s with all 32 voices sounding. `play` reuses one list for its notes, and only allocates when that has to grow.
+`stet build bench/main.stet -o tmp/bench` builds a benchmark that plays an hour at 48 kHz, in blocks of 128 frames. On one core with AVX-512, the notes took 0.05 s. With audio it took 2.4 s, or 7 s with all 32 voices sounding. `play` reuses one list for its notes, and only allocates when that has to grow. `Synth.new` allocates a table of noise, which takes 17 KB up to 44,100 frames a second, and 72 KB at 192,000.
