@@ -1,62 +1,18 @@
 import ./styles
-
-// These tests count in milliseconds, and a beat of this style lasts 600.
-const march = """
-  tempo 100
-  beats 2
-  steps 1
-  intro
-  rim     x.
-  main
-  kick    X.
-  hat     .x
-  bass    1v
-  harmony x-
-  fill
-  snare   xx
-  ending
-  low_tom x.
-  bass    8-
-  """
-
-fn new_band(fingering: Fingering = :full) -> Band {
-  Band.new([Style.decode(compile_style(march)), styles.waltz()], Options { rate: 1000, fingering })
-}
-
-fn at(frame: Frame, input: Input) -> TimedInput { TimedInput { at: frame, input } }
-
-fn press_all(frame: Frame, keys: [Int]) -> List<TimedInput> {
-  keys.map(key => at(frame, :press(key, 90)))
-}
-
-fn release_all(frame: Frame, keys: [Int]) -> List<TimedInput> {
-  keys.map(key => at(frame, :release(key)))
-}
-
-const c_major = [48, 52, 55]
-
-fn Band.hear(edit self, inputs: [TimedInput], until: Frame) -> List<NoteEvent> {
-  @play(inputs, until)
-  copy @notes()
-}
-
-// Lists one part's events, as in "0+72 500-72" for a note that lasts half a second.
-fn score(events: [NoteEvent], part: Part) -> Text {
-  events
-    .filter(event => event.note.part == part)
-    .map(event => "{event.at}{if event.action == :start { "+" } else { "-" }}{event.note.key}")
-    .join(" ")
+import ./tests/helpers {
+  at, band_in_c, c_major, c_over_e, chords_heard, duo_in_c, handful_then_start, hear, hold, march,
+  new_band, press_all, release_all, score, shown_chord, starts, style_of, tempos_heard,
 }
 
 test "the melody sounds from each press to its release" {
-  var band = new_band()
+  var band = new_band(:march)
   inputs = [at(0, :press(72, 90)), at(5, :press(76, 90)), at(9, :release(72)), at(9, :release(99))]
-  expect score(band.hear(inputs, 10), :melody) == "0+72 5+76 9-72"
-  expect score(band.hear([at(15, :all_off), at(16, :release(76))], 20), :melody) == "15-76"
+  expect score(hear(edit band, inputs, 10), :melody) == "0+72 5+76 9-72"
+  expect score(hear(edit band, [at(15, :all_off), at(16, :release(76))], 20), :melody) == "15-76"
 }
 
 test "mistimed inputs are refused, and none of that call's inputs is played" {
-  var band = new_band()
+  var band = new_band(:march)
   band.play([], 100)
   expect band.play([], 99) fails :until_is_past
   expect band.play([at(99, :all_off)], 200) fails :mistimed_input(0)
@@ -65,21 +21,7 @@ test "mistimed inputs are refused, and none of that call's inputs is played" {
   expect band.play([at(150, :press(72, 90)), at(150, :select_style(2))], 200) fails :no_such_style(
     1
   )
-  expect band.hear([at(100, :all_off)], 200).is_empty()
-}
-
-// Plays a millisecond at a time, and lists the changes of chord, as in "40:C 540:Am".
-fn chords_heard(inputs: [TimedInput], fingering: Fingering = :full) -> Text {
-  var band = new_band(fingering), changes = List<Text>()
-  for frame in 0..2000 {
-    before = band.slash_chord
-    band.play(inputs.filter(timed => timed.at == frame), frame + 1)
-    if band.slash_chord != before and band.slash_chord is some(chord) {
-      changes.push("{frame}:{chord}")
-    }
-  }
-
-  changes.join(" ")
+  expect hear(edit band, [at(100, :all_off)], 200).is_empty()
 }
 
 test "a straggling finger is waited for" {
@@ -142,52 +84,48 @@ test "a key whose release was lost is forgotten at all_off" {
   expect chords_heard(press_all(0, [49]) + [at(9, :all_off)] + press_all(10, c_major)) == "50:C"
 }
 
-fn starts(events: [NoteEvent], part: Part) -> Text {
-  score(events.filter(event => event.action == :start), part)
-}
-
 test "the drums play an intro, a fill and an ending, and then stop" {
-  var band = new_band()
-  events = band.hear([at(0, :start(:intro)), at(1300, :fill), at(2500, :ending)], 9000)
+  var band = new_band(:march)
+  events = hear(edit band, [at(0, :start(:intro)), at(1300, :fill), at(2500, :ending)], 9000)
   expect starts(events, :drums) == "0+37 1200+36 1200+49 1800+38 2400+36 2400+49 3000+42 3600+45"
   expect score(events, :drums).ends_with("3600+45 4200-45 4800-49")
   expect band.transport() == :stopped
 }
 
 test "stop silences the band at once, and leaves the melody" {
-  var band = new_band()
-  events = band.hear([at(0, :start(:main)), at(5, :press(72, 90)), at(100, :stop)], 9000)
+  var band = new_band(:march)
+  events = hear(edit band, [at(0, :start(:main)), at(5, :press(72, 90)), at(100, :stop)], 9000)
   expect score(events, :drums) == "0+36 100-36" and score(events, :melody) == "5+72"
 }
 
 test "a second start doesn't move the beat" {
-  var band = new_band()
+  var band = new_band(:march)
   inputs = [at(0, :start(:main)), at(100, each(Input.start(:intro), Input.start_on_chord(:intro)))]
-  expect starts(band.hear(inputs, 1201), :drums) == "0+36 600+42 1200+36"
+  expect starts(hear(edit band, inputs, 1201), :drums) == "0+36 600+42 1200+36"
 }
 
 test "the band can wait for the first chord" {
-  var band = new_band()
+  var band = new_band(:march)
   inputs = [at(0, :start_on_chord(:main))] + press_all(100, [48, 52]) + press_all(500, [55])
-  events = band.hear(inputs, 1200)
+  events = hear(edit band, inputs, 1200)
   expect starts(events, :drums) == "540+36 1140+42" and score(events, :melody) == ""
 }
 
 test "the left hand is only heard while the band is stopped" {
-  var band = new_band()
+  var band = new_band(:march)
   inputs =
     press_all(0, [48]) + [at(1, :start(:main))] + press_all(2, [52]) + release_all(3, c_major)
-  expect score(band.hear(inputs, 10), :melody) == "0+48 3-48"
+  expect score(hear(edit band, inputs, 10), :melody) == "0+48 3-48"
 }
 
 test "taps change the speed, and the count carries on" {
-  var band = new_band()
-  events = band.hear([at(0, :start(:main)), at(300, :tap), at(600, :tap)], 1201)
+  var band = new_band(:march)
+  events = hear(edit band, [at(0, :start(:main)), at(300, :tap), at(600, :tap)], 1201)
   expect band.tempo() == 200 and starts(events, :drums) == "0+36 600+42 900+36 1200+42"
 }
 
 test "a style brings its tempo only if the band isn't playing" {
-  var band = new_band()
+  var band = new_band(:march)
   band.play([at(0, :select_style(1))], 1)
   expect band.tempo() == 144 and band.style() == 1
   band.play([at(1, :start(:main)), at(2, :select_style(0))], 1251)
@@ -198,78 +136,61 @@ test "a style brings its tempo only if the band isn't playing" {
 
 const a_minor = [45, 48, 52]
 
-// Starts the band at 100, with C major already recognized and the hand lifted.
-fn band_in_c() -> Band {
-  var band = new_band()
-  band.play(press_all(0, c_major) + release_all(50, c_major), 100)
-  band.play([at(100, :start(:main))], 101)
-  band
-}
-
 test "the bass and harmony play their patterns in the chord" {
-  var band = band_in_c()
+  var band = band_in_c(:march)
   expect score(band.notes(), :harmony) == "100+52 100+55 100+60 100+64"
   expect score(band.notes(), :bass) == "100+36"
-  expect score(band.hear([], 1301), :bass) == "700-36 700+31 1300-31 1300+36"
+  expect score(hear(edit band, [], 1301), :bass) == "700-36 700+31 1300-31 1300+36"
 }
 
 test "notes bend to a new chord, and those that it shares are held" {
-  var band = band_in_c()
-  events = band.hear(press_all(300, a_minor), 701)
+  var band = band_in_c(:march)
+  events = hear(edit band, press_all(300, a_minor), 701)
   expect score(events, :harmony) == "340-55 340+57"
   expect score(events, :bass) == "340-36 340+33 700-33 700+28"
-}
-
-// Plays C major up to 800, with no drums, a long bass note, and a harmony on each beat.
-fn duo_in_c(voices: VoiceCount, melody: [TimedInput]) -> Band {
-  text = march.replace("kick    X.\nhat     .x\nbass    1v\nharmony x-", "bass 1-\nharmony xx")
-  var band = Band.new([Style.decode(compile_style(text))], Options { rate: 1000, voices })
-  band.play(press_all(0, c_major) + release_all(50, c_major) + [at(100, :start(:main))], 101)
-  band.play(melody, 800)
-  band
 }
 
 test "a shared note is held when the harmony is short of voices" {
   var band = duo_in_c(3, [])
   expect starts(band.notes(), :harmony) == "700+52 700+55"
-  expect score(band.hear(press_all(800, a_minor), 900), :harmony) == "840-55 840+57"
+  expect score(hear(edit band, press_all(800, a_minor), 900), :harmony) == "840-55 840+57"
 }
 
 test "a bass that comes back on a new chord takes a voice that the harmony is done with" {
   var band = duo_in_c(2, press_all(200, [72, 76]) + release_all(300, [72, 76]))
   expect starts(band.notes(), :harmony) == "700+52 700+55"
-  events = band.hear(press_all(800, a_minor), 900)
+  events = hear(edit band, press_all(800, a_minor), 900)
   expect score(events, :bass) == "840+33" and score(events, :harmony) == "840-55"
 }
 
 test "a note with a tick to go is stopped and not bent" {
-  var band = band_in_c()
-  expect score(band.hear(press_all(650, a_minor), 701), :bass) == "690-36 700+28"
+  var band = band_in_c(:march)
+  expect score(hear(edit band, press_all(650, a_minor), 701), :bass) == "690-36 700+28"
 }
 
 test "a handful that isn't a chord changes no note" {
-  var fumbled = band_in_c(), untouched = band_in_c()
-  expect fumbled.hear(press_all(300, [48, 49, 50]), 5000) == untouched.hear([], 5000)
+  var fumbled = band_in_c(:march), untouched = band_in_c(:march)
+  expect hear(edit fumbled, press_all(300, [48, 49, 50]), 5000) == hear(edit untouched, [], 5000)
 }
 
 test "only the drums play until the first chord, which the others join at once" {
-  var band = new_band()
-  events = band.hear([at(0, :start(:main))] + press_all(1200, c_major), 1300)
+  var band = new_band(:march)
+  events = hear(edit band, [at(0, :start(:main))] + press_all(1200, c_major), 1300)
   expect score(events, :bass) == "1240+36"
   expect score(events, :harmony) == "1240+52 1240+55 1240+60 1240+64"
 }
 
 test "a chord makes no band notes once the band has stopped" {
-  var band = band_in_c()
-  events = band.hear([at(200, :stop)] + press_all(300, a_minor), 5000)
+  var band = band_in_c(:march)
+  events = hear(edit band, [at(200, :stop)] + press_all(300, a_minor), 5000)
   expect score(events, :bass) == "200-36" and starts(events, :harmony) == ""
 }
 
 test "the last frame can be played" {
-  var band = new_band()
+  var band = new_band(:march)
   last = (1 << 55) - 1
   inputs = [at(last, :start(:main)), at(last, :tap)] + press_all(last, c_major)
-  expect starts(band.hear(inputs, last + 1), :drums) == "{last}+36"
+  expect starts(hear(edit band, inputs, last + 1), :drums) == "{last}+36"
 }
 
 test "a damaged style that still loads can be played to its end" {
@@ -280,7 +201,7 @@ test "a damaged style that still loads can be played to its end" {
   inputs = [at(0, :start(:intro)), at(0, :set_tempo(100))]
     + press_all(0, c_major)
     + [at(1300, :fill), at(2500, :ending)]
-  events = band.hear(inputs, 4801)
+  events = hear(edit band, inputs, 4801)
   expect band.transport() == :stopped
   expect 2 * events.count(event => event.action == :start) == events.size
 }
@@ -289,7 +210,7 @@ test "the split's own key is the melody's lowest" {
   split = each(0, 1, 55, 60, 127)
   var band = Band.new([styles.pop()], Options { split })
   every_key = List.filled_by(128, key => key)
-  events = band.hear([at(0, :start(:main))] + press_all(0, every_key), 1)
+  events = hear(edit band, [at(0, :start(:main))] + press_all(0, every_key), 1)
   started = events.filter(event => event.note.part == :melody and event.action == :start)
   expect started.map(event => Int(event.note.key)) == every_key[split..]
 }
@@ -306,11 +227,11 @@ test "a chord counts only if it's all below the split, wherever that is" {
 test "the waits, the beat and the taps take the same time at an audio rate" {
   rate = each(8000, 44_100, 48_000, 1_000_000)
   hundredth = rate / 100
-  var band = Band.new([Style.decode(compile_style(march))], Options { rate })
+  var band = Band.new([style_of(march)], Options { rate })
   inputs = [at(0, :start_on_chord(:main))]
     + press_all(0, [48, 52, 55, 58])
     + release_all(30 * hundredth, [48])
-  expect starts(band.hear(inputs, rate), :bass)
+  expect starts(hear(edit band, inputs, rate), :bass)
     == "{4 * hundredth}+36 {42 * hundredth}+40 {64 * hundredth}+34"
   band.play([at(rate, :tap), at(150 * hundredth, :tap)], 2 * rate)
   expect band.tempo() == 120
@@ -330,8 +251,8 @@ test "a held melody note sounds on while the left hand changes chord, even with 
     + release_all(600, c_major)
     + press_all(600, [47, 50, 55])
     + [at(700, :fill), at(700, :select_style(1))]
-  expect score(band.hear(inputs, 5000), :melody) == "" and band.chord?.root == 7
-  expect score(band.hear(release_all(5000, [60]), 5001), :melody) == "5000-60"
+  expect score(hear(edit band, inputs, 5000), :melody) == "" and band.chord?.root == 7
+  expect score(hear(edit band, release_all(5000, [60]), 5001), :melody) == "5000-60"
 }
 
 test "a chord that's still being waited for is forgotten at all_off" {
@@ -340,7 +261,7 @@ test "a chord that's still being waited for is forgotten at all_off" {
 
 test "the transport shows the beat of the bar" {
   (until, beat) = each((1, 0), (600, 0), (601, 1), (1200, 1), (1201, 0))
-  var band = new_band()
+  var band = new_band(:march)
   band.play([at(0, :start(:main))], until)
   expect band.transport() is :playing(position) and position.beat() == beat
 }
@@ -411,11 +332,11 @@ test "a key that's pressed again with no release is a new grip" {
 }
 
 test "one finger starts a band that's waiting, and moves its notes" {
-  var band = new_band(:easy)
-  events = band.hear([at(0, :start_on_chord(:main))] + press_all(100, [43]), 300)
+  var band = new_band(:march, :easy)
+  events = hear(edit band, [at(0, :start_on_chord(:main))] + press_all(100, [43]), 300)
   expect starts(events, :drums) == "140+36" and score(events, :bass) == "140+43"
   expect band.chord == Chord { root: 7, quality: :major } and score(events, :melody) == ""
-  expect score(band.hear(release_all(300, [43]) + press_all(300, [48]), 400), :bass)
+  expect score(hear(edit band, release_all(300, [43]) + press_all(300, [48]), 400), :bass)
     == "340-43 340+36"
 }
 
@@ -431,36 +352,16 @@ test "a grip counts whichever fingering it was pressed in" {
 }
 
 test "stopping, all_off and choosing a style keep the fingering" {
-  var band = new_band()
+  var band = new_band(:march)
   button = each(Input.stop, Input.ending, Input.all_off, Input.select_style(1))
   band.play([at(0, :set_fingering(:easy)), at(0, :start(:main)), at(10, button)], 9000)
   expect band.fingering() == :easy
 }
 
-const c_over_e = [40, 43, 48]
-
 test "on-bass fingering moves the bass to the lowest key's note, and holds the harmony" {
-  text = """
-    tempo 60
-    beats 4
-    steps 1
-    intro
-    rim     x...
-    main
-    bass    1-58
-    harmony x---
-    fill
-    snare   xxxx
-    ending
-    crash   x...
-    """
-  var band =
-    Band.new([Style.decode(compile_style(text))], Options { rate: 1000, fingering: :on_bass })
-  inputs = press_all(0, c_major)
-    + release_all(50, c_major)
-    + [at(100, :start(:main))]
-    + press_all(1000, c_over_e)
-  events = band.hear(inputs, 4000)
+  var band = new_band(:slow_song, :on_bass)
+  inputs = handful_then_start(c_major) + press_all(1000, c_over_e)
+  events = hear(edit band, inputs, 4000)
   expect score(events, :bass) == "100+36 1040-36 1040+40 2100-40 2100+43 3100-43 3100+52"
   expect score(events, :harmony) == "100+52 100+55 100+60 100+64"
   expect band.chord == Chord { root: 0, quality: :major } and band.slash_chord?.bass_note == 4
@@ -493,111 +394,79 @@ test "a change of fingering leaves the bass note until the next reading" {
 }
 
 test "a new bass note doesn't disturb a bass that's on the fifth" {
-  var band = band_in_c()
-  events = band.hear([at(800, :set_fingering(:on_bass))] + press_all(800, c_over_e), 1301)
+  var band = band_in_c(:march)
+  events = hear(edit band, [at(800, :set_fingering(:on_bass))] + press_all(800, c_over_e), 1301)
   expect score(events, :bass) == "700-36 700+31 1300-31 1300+40"
 }
 
 test "a new bass note doesn't bring back a harmony note that has lost its voice" {
   var band = duo_in_c(5, press_all(750, [72]) + release_all(760, [72]))
   expect score(band.notes(), :harmony).ends_with("750-52")
-  events = band.hear([at(800, :set_fingering(:on_bass))] + press_all(800, c_over_e), 900)
+  events = hear(edit band, [at(800, :set_fingering(:on_bass))] + press_all(800, c_over_e), 900)
   expect score(events, :bass) == "840-36 840+40" and score(events, :harmony) == ""
 }
 
-// A beat of this style lasts 1,000.
-const slow_song = """
-  tempo 60
-  beats 4
-  steps 1
-  intro
-  rim     x...
-  main
-  kick    x...
-  bass    1-58
-  harmony x---
-  fill
-  snare   xxxx
-  ending
-  crash   x...
-  """
-
-fn transposed_band(
-  transpose: Transpose,
-  fingering: Fingering = :full,
-  voices: VoiceCount = 16,
-) -> Band {
-  Band.new([Style.decode(compile_style(slow_song))], Options {
-    rate: 1000,
-    voices,
-    fingering,
-    transpose,
-  })
-}
-
-fn hold(key: Key, from: Frame, until: Frame) -> List<TimedInput> {
-  [at(from, :press(key, 90)), at(until, :release(key))]
-}
-
 test "the transpose moves the melody, and a left hand that's heard" {
-  var band = transposed_band(2)
+  var band = new_band(:slow_song, transpose: 2)
   inputs =
-    hold(60, 0, 100) + [at(200, :set_transpose(-3))] + hold(60, 300, 400) + hold(48, 500, 600)
-  expect score(band.hear(inputs, 1000), :melody) == "0+62 100-62 300+57 400-57 500+45 600-45"
+    hold([60], 0, 100) + [at(200, :set_transpose(-3))] + hold([60], 300, 400) + hold([48], 500, 600)
+  expect score(hear(edit band, inputs, 1000), :melody) == "0+62 100-62 300+57 400-57 500+45 600-45"
 }
 
 test "the split and the fingering go by the keys as they're pressed" {
-  var up = transposed_band(5, :easy), down = transposed_band(-5, :easy)
-  expect score(up.hear([at(0, :start(:main))] + press_all(100, [59]), 140), :melody) == ""
+  var up = new_band(:slow_song, :easy, transpose: 5)
+  var down = new_band(:slow_song, :easy, transpose: -5)
+  expect score(hear(edit up, [at(0, :start(:main))] + press_all(100, [59]), 140), :melody) == ""
   expect up.slash_chord is none
-  expect score(up.hear([], 141), :melody) == "" and up.shown() == "B"
-  expect score(down.hear([at(0, :start(:main))] + press_all(100, [60]), 1000), :melody) == "100+55"
+  expect score(hear(edit up, [], 141), :melody) == "" and shown_chord(up) == "B"
+  expect score(hear(edit down, [at(0, :start(:main))] + press_all(100, [60]), 1000), :melody)
+    == "100+55"
   expect down.slash_chord is none
 }
 
 test "a note that would fall off the keyboard isn't played, and takes no voice" {
   (transpose, last_key, pitch, outside) = each((12, 115, 127, 116), (-12, 12, 0, 11))
-  var band = transposed_band(transpose, voices: each(1, 16))
-  expect band.hear(hold(outside, 0, 10), 20).is_empty()
-  expect score(band.hear(press_all(20, [last_key]), 30), :melody) == "20+{pitch}"
-  expect band.hear(hold(outside, 30, 40), 50).is_empty()
-  expect score(band.hear(release_all(50, [last_key]), 60), :melody) == "50-{pitch}"
+  var band = new_band(:slow_song, transpose: transpose, voices: each(1, 16))
+  expect hear(edit band, hold([outside], 0, 10), 20).is_empty()
+  expect score(hear(edit band, press_all(20, [last_key]), 30), :melody) == "20+{pitch}"
+  expect hear(edit band, hold([outside], 30, 40), 50).is_empty()
+  expect score(hear(edit band, release_all(50, [last_key]), 60), :melody) == "50-{pitch}"
 }
 
 test "a held note keeps its pitch through a change of transpose, and its own key stops it" {
-  var band = transposed_band(2)
+  var band = new_band(:slow_song, transpose: 2)
   inputs = press_all(0, [60]) + [at(10, :set_transpose(each(0, 5)))] + release_all(20, [57, 62])
-  expect score(band.hear(inputs + release_all(30, [60]), 100), :melody) == "0+62 30-62"
+  expect score(hear(edit band, inputs + release_all(30, [60]), 100), :melody) == "0+62 30-62"
 }
 
 test "a key that's pressed again in a new transpose gives up its old note" {
   (transpose, expected) = each((1, "0+120 20-120 20+121 30-121"), (12, "0+120 20-120"))
-  var band = transposed_band(0)
-  inputs = press_all(0, [120]) + [at(10, :set_transpose(transpose))] + hold(120, 20, 30)
-  expect score(band.hear(inputs, 100), :melody) == expected
+  var band = new_band(:slow_song)
+  inputs = press_all(0, [120]) + [at(10, :set_transpose(transpose))] + hold([120], 20, 30)
+  expect score(hear(edit band, inputs, 100), :melody) == expected
 }
 
 test "a pitch that two held keys ask for belongs to the newer" {
   (first_up, last_up, stop) = each((60, 62, 40), (62, 60, 30))
-  var band = transposed_band(2)
+  var band = new_band(:slow_song, transpose: 2)
   inputs = press_all(0, [60])
     + [at(10, :set_transpose(0))]
     + press_all(20, [62])
     + release_all(30, [first_up])
     + release_all(40, [last_up])
-  expect score(band.hear(inputs, 100), :melody) == "0+62 20-62 20+62 {stop}-62"
+  expect score(hear(edit band, inputs, 100), :melody) == "0+62 20-62 20+62 {stop}-62"
 }
 
 test "a left-hand key that isn't heard leaves the melody's note of that pitch alone" {
-  var band = transposed_band(-5)
+  var band = new_band(:slow_song, transpose: -5)
   inputs = [at(0, :start(:main)), at(0, :press(60, 90)), at(10, :set_transpose(0))]
-    + hold(55, 20, 30)
+    + hold([55], 20, 30)
     + release_all(40, [60])
-  expect score(band.hear(inputs, 100), :melody) == "0+55 40-55"
+  expect score(hear(edit band, inputs, 100), :melody) == "0+55 40-55"
 }
 
 test "setting the transpose doesn't start a band that's waiting, and other buttons keep it" {
-  var band = transposed_band(0)
+  var band = new_band(:slow_song)
   chord = press_all(0, c_major) + if each(true, false) { release_all(50, c_major) } else { [] }
   band.play(chord + [at(300, :start_on_chord(:main)), at(400, :set_transpose(3))], 900)
   expect band.transport() == :waiting_for_chord(:main)
@@ -614,69 +483,51 @@ test "setting the transpose doesn't start a band that's waiting, and other butto
   }
 }
 
-// Presses and releases a handful, and then starts the band at 100.
-fn play_handful(keys: [Int]) -> List<TimedInput> {
-  press_all(0, keys) + release_all(50, keys) + [at(100, :start(:main))]
-}
-
-fn Band.shown(self) -> Text { @slash_chord.map(chord => "{chord}") else "" }
-
 test "the band plays the moved chord in its usual ranges, and shows the fingered one" {
   (transposes, bass, harmony) = each(
     ([2, -10], "100+38 2100+45 3100+50", "100+54 100+57 100+62 100+66"),
     ([9, -3], "100+33 2100+40 3100+45", "100+52 100+57 100+61 100+64"),
     ([12, -12], "100+36 2100+43 3100+48", "100+52 100+55 100+60 100+64"),
   )
-  var band = transposed_band(each(transposes))
-  events = band.hear(play_handful(c_major), 4000)
+  var band = new_band(:slow_song, transpose: each(transposes))
+  events = hear(edit band, handful_then_start(c_major), 4000)
   expect starts(events, :bass) == bass and starts(events, :harmony) == harmony
-  expect starts(events, :drums) == "100+36" and band.shown() == "C"
+  expect starts(events, :drums) == "100+36" and shown_chord(band) == "C"
 }
 
 test "a change of transpose moves the band at once, and holds a shared note" {
-  var band = transposed_band(0)
-  events = band.hear(play_handful(c_major) + [at(1000, :set_transpose(5))], 4100)
+  var band = new_band(:slow_song)
+  events = hear(edit band, handful_then_start(c_major) + [at(1000, :set_transpose(5))], 4100)
   expect score(events, :bass) == "100+36 1000-36 1000+41 2100-41 2100+48 3100-48 3100+53"
   expect score(events, :harmony)
     == "100+52 100+55 100+60 100+64 1000-52 1000-55 1000-64 1000+53 1000+57 1000+65"
-  expect starts(events + band.hear([], 4101), :drums) == "100+36 4100+36" and band.shown() == "C"
+  expect starts(events + hear(edit band, [], 4101), :drums) == "100+36 4100+36"
+    and shown_chord(band) == "C"
 }
 
 test "a change by whole octaves starts and stops no note, even one that has lost its voice" {
-  var moved = transposed_band(each(0, -12), voices: each(5, 16))
-  moved.play(play_handful(c_major) + hold(72, 900, 950), 1000)
+  var moved = new_band(:slow_song, transpose: each(0, -12), voices: each(5, 16))
+  moved.play(handful_then_start(c_major) + hold([72], 900, 950), 1000)
   var untouched = copy moved
-  expect moved.hear([at(1000, :set_transpose(each(0, 12)))], 5000) == untouched.hear([], 5000)
+  expect hear(edit moved, [at(1000, :set_transpose(each(0, 12)))], 5000)
+    == hear(edit untouched, [], 5000)
 }
 
 test "a change of transpose on a step's own frame only starts that step's bass note" {
-  var band = transposed_band(0)
-  events = band.hear(play_handful(c_major) + [at(2100, :set_transpose(5))], 2101)
+  var band = new_band(:slow_song)
+  events = hear(edit band, handful_then_start(c_major) + [at(2100, :set_transpose(5))], 2101)
   expect score(events, :bass) == "100+36 2100-36 2100+48"
 }
 
 test "an easy chord and a bass note are moved too" {
-  var easy = transposed_band(1, :easy), on_bass = transposed_band(2, :on_bass)
-  minor = easy.hear(play_handful([46, 48]), 4000)
-  expect easy.shown() == "Cm" and starts(minor, :bass) == "100+37 2100+44 3100+49"
+  var easy = new_band(:slow_song, :easy, transpose: 1)
+  var on_bass = new_band(:slow_song, :on_bass, transpose: 2)
+  minor = hear(edit easy, handful_then_start([46, 48]), 4000)
+  expect shown_chord(easy) == "Cm" and starts(minor, :bass) == "100+37 2100+44 3100+49"
   expect starts(minor, :harmony) == "100+52 100+56 100+61 100+64"
-  slash = on_bass.hear(play_handful(c_over_e), 4000)
-  expect on_bass.shown() == "C/E" and starts(slash, :bass) == "100+42 2100+45 3100+54"
+  slash = hear(edit on_bass, handful_then_start(c_over_e), 4000)
+  expect shown_chord(on_bass) == "C/E" and starts(slash, :bass) == "100+42 2100+45 3100+54"
   expect starts(slash, :harmony) == "100+54 100+57 100+62 100+66"
-}
-
-fn pop_band() -> Band { Band.new(styles.all(), Options { rate: 1000 }) }
-
-// Plays a millisecond at a time, and lists the changes of tempo, as in "500:120 3000:60".
-fn tempos_heard(inputs: [TimedInput]) -> Text {
-  var band = pop_band(), changes = List<Text>()
-  for frame in 0..=9000 {
-    before = band.tempo()
-    band.play(inputs.filter(timed => timed.at == frame), frame + 1)
-    if band.tempo() != before { changes.push("{frame}:{band.tempo()}") }
-  }
-
-  changes.join(" ")
 }
 
 fn taps_at(frames: [Int]) -> List<TimedInput> { frames.map(frame => at(frame, :tap)) }
@@ -733,7 +584,7 @@ test "a stop brings a waiting style's tempo, but not that of one that has begun"
     at(frame, each(Input.stop, Input.all_off)),
   ]
   expect tempos_heard(inputs) == expected
-  var band = pop_band()
+  var band = new_band(:pop)
   band.play(inputs, 9000)
   expect band.style() == 1
 }
@@ -741,48 +592,48 @@ test "a stop brings a waiting style's tempo, but not that of one that has begun"
 // Pop's ending is then over at 4000.
 fn ending_at_120() -> List<TimedInput> { [at(0, :set_tempo(120)), at(0, :start(:ending))] }
 
-fn Band.place(self) -> (Section, Int, Int)? {
-  :playing(position) = @transport() else return none
+fn place(band: Band) -> (Section, Int, Int)? {
+  :playing(position) = band.transport() else return none
   (position.section, position.bar, position.tick)
 }
 
 test "a start during the ending joins two songs on the barline" {
-  var band = pop_band(), alone = pop_band()
+  var band = new_band(:pop), alone = new_band(:pop)
   start = at(each(0, 1000, 3999, 4000), :start(:main))
   inputs = ending_at_120() + [start]
-  expect band.hear(inputs.filter(timed => timed.at < 4000), 4000)
-    == alone.hear(ending_at_120(), 4000)
-  events = band.hear(inputs.filter(timed => timed.at == 4000), 4001)
-  expect score(events, :drums) == "4000-49 4000+36 4000+42" and band.place() == (:main, 0, 0)
-  expect starts(band.hear([], 4501), :drums) == "4250+42 4500+38 4500+42"
+  expect hear(edit band, inputs.filter(timed => timed.at < 4000), 4000)
+    == hear(edit alone, ending_at_120(), 4000)
+  events = hear(edit band, inputs.filter(timed => timed.at == 4000), 4001)
+  expect score(events, :drums) == "4000-49 4000+36 4000+42" and place(band) == (:main, 0, 0)
+  expect starts(hear(edit band, [], 4501), :drums) == "4250+42 4500+38 4500+42"
 }
 
 test "a kept start plays a waiting style at its own tempo" {
-  var band = pop_band()
+  var band = new_band(:pop)
   band.play(ending_at_120() + [at(1000, :start(:main)), at(2000, :select_style(1))], 4000)
   expect band.tempo() == 120 and band.style() == 0
-  expect starts(band.hear([], 4417), :drums) == "4000+36 4416+37 4416+42"
+  expect starts(hear(edit band, [], 4417), :drums) == "4000+36 4416+37 4416+42"
   expect band.tempo() == 144 and band.style() == 1
 }
 
 test "the latest start wins, and one on a chord waits from the ending's last frame" {
-  var band = pop_band()
+  var band = new_band(:pop)
   band.play(ending_at_120() + [at(1000, :start(:intro)), at(2000, :start_on_chord(:main))], 4000)
-  expect band.place() == (:ending, 1, 95)
+  expect place(band) == (:ending, 1, 95)
   band.play([], 4001)
   expect band.transport() == :waiting_for_chord(:main)
-  expect band.hear(press_all(4500, c_major), 4540).is_empty()
-  expect starts(band.hear([], 4541), :bass) == "4540+36"
-  expect band.place() == (:main, 0, 0) and band.shown() == "C"
+  expect hear(edit band, press_all(4500, c_major), 4540).is_empty()
+  expect starts(hear(edit band, [], 4541), :bass) == "4540+36"
+  expect place(band) == (:main, 0, 0) and shown_chord(band) == "C"
 }
 
 test "a kept start on a chord needs a chord that's read after the ending has run out" {
   (pressed, has_started) = each((3959, false), (3960, false), (3961, true))
-  var band = pop_band()
+  var band = new_band(:pop)
   band.play(ending_at_120() + [at(0, :start_on_chord(:main))] + press_all(pressed, c_major), 4002)
-  expect band.shown() == "C"
+  expect shown_chord(band) == "C"
   expect if has_started {
-    band.place() == (:main, 0, 0)
+    place(band) == (:main, 0, 0)
   } else {
     band.transport() == :waiting_for_chord(:main)
   }
@@ -790,13 +641,13 @@ test "a kept start on a chord needs a chord that's read after the ending has run
 
 test "a stop, all_off or asking for the ending again cancels a kept start" {
   (button, end) = each((Input.stop, 2000), (Input.all_off, 2000), (Input.ending, 4000))
-  var band = pop_band()
+  var band = new_band(:pop)
   inputs = ending_at_120() + [at(1000, :start(:intro)), at(2000, button)]
   band.play(inputs.filter(timed => timed.at < end), end)
-  expect band.place()?.0 == :ending
+  expect place(band)?.0 == :ending
   band.play(inputs.filter(timed => timed.at == end), end + 1)
   expect band.transport() == :stopped
-  expect band.hear([], 9001).is_empty() and band.transport() == :stopped
+  expect hear(edit band, [], 9001).is_empty() and band.transport() == :stopped
 
   // Nor does it come back after the next song.
   band.play([at(9001, :start(:ending))], 13_002)
@@ -805,19 +656,19 @@ test "a stop, all_off or asking for the ending again cancels a kept start" {
 
 test "a start is kept once the ending has been asked for, and not before" {
   start = each(600, 400)
-  var band = pop_band()
+  var band = new_band(:pop)
   buttons = [at(500, :ending), at(start, :start(:intro))].sorted_by(timed => timed.at)
   band.play([at(0, :set_tempo(120)), at(0, :start(:main))] + buttons, 2001)
-  expect band.place() == (:ending, 0, 0)
+  expect place(band) == (:ending, 0, 0)
   band.play([], 6000)
-  expect band.place() == (:ending, 1, 95)
+  expect place(band) == (:ending, 1, 95)
   band.play([], 6001)
-  expect if start == 600 { band.place() == (:intro, 0, 0) } else { band.transport() == :stopped }
+  expect if start == 600 { place(band) == (:intro, 0, 0) } else { band.transport() == :stopped }
 }
 
 test "a kept start of the ending plays it just once more" {
-  var band = pop_band()
-  events = band.hear(ending_at_120() + [at(1000, :start(:ending))], 20_000)
+  var band = new_band(:pop)
+  events = hear(edit band, ending_at_120() + [at(1000, :start(:ending))], 20_000)
   expect score(events.filter(event => event.note.key == 49), :drums)
     == "2000+49 4000-49 6000+49 8000-49"
   expect band.transport() == :stopped
