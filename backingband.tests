@@ -2,7 +2,7 @@
 // tests/.
 
 import ./tests/helpers {
-  at, c_major, hear, march, new_band, press_all, release_all, starts, style_of,
+  at, c_major, hear, march, new_band, press_all, release_all, score, starts, style_of,
 }
 
 test "the defaults are 44,100 frames a second, 16 voices, middle C, full and no transpose" {
@@ -34,6 +34,27 @@ test "mistimed inputs are refused, and none of that call's inputs is played" {
     1
   )
   expect hear(edit band, [at(100, :all_off)], 200).is_empty()
+}
+
+test "a refused call says why, and keeps the last block's notes" {
+  cases: List<(List<TimedInput>, Int, Text)> = [
+    ([], 99, "the band has already played past that time"),
+    ([at(99, :fill)], 200, "input 0 is out of order, or outside the time being played"),
+    (
+      [at(100, :fill), at(100, :select_style(4))],
+      200,
+      "input 1 selects a style that the band doesn't have",
+    ),
+  ]
+
+  var band = new_band(:pop)
+  band.play(press_all(0, [72]), 100)
+  for (inputs, until, reason) in cases {
+    var said = ""
+    band.play(inputs, until) catch e { said = "{e}" }
+    expect said == reason
+    expect score(band.notes(), :melody) == "0+72" and band.notes().size == 1
+  }
 }
 
 test "the last frame can be played" {

@@ -2,7 +2,7 @@
 
 import backingband { Band, Options }
 import ../styles
-import ./helpers { at, c_major, hear, new_band, press_all, release_all, score }
+import ./helpers { at, c_major, hear, hold, new_band, press_all, release_all, score }
 
 test "the melody sounds from each press to its release" {
   var band = new_band(:march)
@@ -25,6 +25,12 @@ test "the left hand is only heard while the band is stopped" {
   inputs =
     press_all(0, [48]) + [at(1, :start(:main))] + press_all(2, [52]) + release_all(3, c_major)
   expect score(hear(edit band, inputs, 10), :melody) == "0+48 3-48"
+}
+
+test "a left-hand key that's still sounding as the band starts sounds on until it's released" {
+  var band = new_band(:pop)
+  inputs = press_all(0, [48]) + [at(100, :start(:main))] + hold([48], 200, 300)
+  expect score(hear(edit band, inputs, 1000), :melody) == "0+48 300-48"
 }
 
 test "a held melody note sounds on while the left hand changes chord, even with one voice" {

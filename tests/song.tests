@@ -1,7 +1,14 @@
 // Tests how a song starts, moves through its sections and stops, and then how two songs join.
 
-import backingband { Band, Input, Section, TimedInput }
-import ./helpers { at, c_major, hear, new_band, press_all, score, shown_chord, starts }
+import backingband { Band, Input, NoteEvent, Section, TimedInput }
+import ./helpers {
+  at, c_major, hear, hold, new_band, press_all, release_all, score, shown_chord, starts,
+}
+
+fn place(band: Band) -> (Section, Int, Int)? {
+  :playing(position) = band.transport() else return none
+  (position.section, position.bar, position.tick)
+}
 
 test "the drums play an intro, a fill and an ending, and then stop" {
   var band = new_band(:march)
@@ -31,6 +38,33 @@ test "the band can wait for the first chord" {
   expect starts(events, :drums) == "540+36 1140+42" and score(events, :melody) == ""
 }
 
+test "a chord that's held still doesn't start a band that's waiting, but lifting a finger does" {
+  var band = new_band(:pop)
+  band.play(press_all(0, [48, 52, 55, 58]) + [at(300, :start_on_chord(:main))], 500)
+  expect shown_chord(band) == "C7" and band.transport() == :waiting_for_chord(:main)
+  expect starts(hear(edit band, release_all(500, [58]), 621), :bass) == "620+36"
+  expect shown_chord(band) == "C" and place(band) == (:main, 0, 0)
+}
+
+test "asking for the ending cancels a wait for a chord" {
+  var band = new_band(:pop)
+  inputs = [at(0, :start_on_chord(:main)), at(100, :ending)] + press_all(200, c_major)
+  events = hear(edit band, inputs, 1000)
+  expect score(events, :melody) == "200+48 200+52 200+55" and events.size == 3
+  expect shown_chord(band) == "C" and band.transport() == :stopped
+}
+
+test "asking for the ending cuts an intro short at its next barline" {
+  var band = new_band(:pop)
+  band.play([at(0, :set_tempo(120)), at(0, :start(:intro)), at(500, :ending)], 2000)
+  expect place(band) == (:intro, 0, 95)
+  expect starts(hear(edit band, [], 2001), :drums) == "2000+36" and place(band) == (:ending, 0, 0)
+  band.play([], 6000)
+  expect place(band) == (:ending, 1, 95)
+  band.play([], 6001)
+  expect band.transport() == :stopped
+}
+
 test "stop silences the band at once, and leaves the melody" {
   var band = new_band(:march)
   events = hear(edit band, [at(0, :start(:main)), at(5, :press(72, 90)), at(100, :stop)], 9000)
@@ -39,11 +73,6 @@ test "stop silences the band at once, and leaves the melody" {
 
 // Pop's ending is then over at 4000.
 fn ending_at_120() -> List<TimedInput> { [at(0, :set_tempo(120)), at(0, :start(:ending))] }
-
-fn place(band: Band) -> (Section, Int, Int)? {
-  :playing(position) = band.transport() else return none
-  (position.section, position.bar, position.tick)
-}
 
 test "a start during the ending joins two songs on the barline" {
   var band = new_band(:pop), alone = new_band(:pop)
@@ -120,4 +149,34 @@ test "a kept start of the ending plays it just once more" {
   expect score(events.filter(event => event.note.key == 49), :drums)
     == "2000+49 4000-49 6000+49 8000-49"
   expect band.transport() == :stopped
+}
+
+fn hits(events: [NoteEvent], drum_key: Int) -> List<Int> {
+  events
+    .filter(event => event.action == :start and event.note.part == :drums)
+    .filter_map(event => if event.note.key == drum_key { Int(event.at) } else { none })
+}
+
+test "a fill that's asked for before two songs join is dropped, and one just after is played" {
+  (low_tom, high_tom, crash) = (45, 50, 49)
+  asked = each(3900, 4000, 4001)
+  var band = new_band(:pop)
+  events = hear(edit band, ending_at_120() + [at(1000, :start(:main)), at(asked, :fill)], 9000)
+  if asked <= 4000 {
+    expect hits(events, low_tom).is_empty() and hits(events, high_tom).is_empty()
+    expect hits(events, crash) == [2000]
+  } else {
+    expect hits(events, high_tom).first() == 5250 and hits(events, crash) == [2000, 6000]
+  }
+}
+
+test "the melody, the chord and the transpose carry on where two songs join" {
+  var band = new_band(:pop)
+  inputs = ending_at_120()
+    + hold([45, 48, 52], 100, 200)
+    + [at(300, :set_transpose(2)), at(1000, :start(:main))]
+    + hold([72], 3000, 5000)
+  events = hear(edit band, inputs, 6000)
+  expect score(events, :melody) == "3000+74 5000-74" and shown_chord(band) == "Am"
+  expect score(events.filter(event => 2000 <= event.at <= 4000), :bass) == "2000+35 4000-35 4000+35"
 }

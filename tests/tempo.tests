@@ -27,6 +27,12 @@ test "a gap is in step from 3/5 to 5/3 of the average" {
   expect tempos_heard(taps_at([0, 500, 1000, 1400, 2000])) == "500:120 1400:129 2000:120"
 }
 
+test "the count of taps carries on through a stop" {
+  stop = at(600, each(Input.stop, Input.all_off))
+  inputs = [at(0, :start(:main))] + taps_at([0, 500]) + [stop] + taps_at([1100])
+  expect tempos_heard(inputs) == "500:120 1100:109"
+}
+
 test "a style brings its tempo only if the band isn't playing" {
   var band = new_band(:march)
   band.play([at(0, :select_style(1))], 1)
