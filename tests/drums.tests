@@ -1,7 +1,8 @@
 // Measures how loud the drums are at different rates, from the samples that a caller gets.
 
-import backingband { Band, Options, Style, Synth, TimedInput, compile_style }
+import backingband { Band, Options, Synth, TimedInput }
 import math { tau }
+import ./helpers { style_of }
 
 const drums: List<Text> = [
   "kick", "snare", "rim", "hat", "open_hat", "low_tom", "high_tom", "crash",
@@ -10,7 +11,7 @@ const drums: List<Text> = [
 // Returns a second of audio, in which one drum plays one hit.
 fn one_hit(drum: Str, rate: Int, symbol: Str = "x") -> List<i16> {
   rows = ["intro", "main", "fill", "ending"].map(section => "{section}\n{drum} {symbol}...\n")
-  style = Style.decode(compile_style("tempo 112\nbeats 4\nsteps 1\n{rows.join("")}"))
+  style = style_of("tempo 112\nbeats 4\nsteps 1\n{rows.join("")}")
   var band = Band.new([style], Options { rate }), synth = Synth.new(rate)
   var samples = List.filled(rate, i16(0))
   band.play([TimedInput { at: 0, input: :start(:main) }], rate)

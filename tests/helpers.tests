@@ -1,5 +1,5 @@
-// What the hand-written tests share: small styles, inputs, and ways to list what a band did. These
-// tests count in milliseconds.
+// What the hand-written tests share: small styles, inputs, and ways to list what a band did. The
+// bands that are made here count in milliseconds.
 
 import backingband {
   Band, Fingering, Frame, Input, NoteEvent, Options, Part, Style, TimedInput, Transpose, VoiceCount,

@@ -4,12 +4,14 @@
 
 import backingband {
   Band, Fingering, Input, Note, NoteEvent, Options, Part, Position, Section, Style, TimedInput,
-  Transport, compile_style,
+  Transport,
 }
 import random
 import ../styles
+import ./helpers { style_of }
 import ./performances {
-  between, button_performance, each_keyboard, left_hand_performance, length, part_of, performance,
+  between, button_performance, each_keyboard, left_hand_performance, length, part_of,
+  two_hand_performance,
 }
 
 const pop: Str = embed "../styles/pop.txt"
@@ -425,7 +427,7 @@ fn Model.play_step(edit self, at: Int, place: Position, has_crash: Bool) {
 fn compare_with_model(take band_styles: List<Style>, sheets: [Sheet], seed: u64) {
   options = each_keyboard(seed)
   inputs = each(
-    performance(seed, options),
+    two_hand_performance(seed, options),
     left_hand_performance(seed, options),
     button_performance(seed, options),
   )
@@ -513,7 +515,7 @@ test "the band follows the model in styles that are written at random too" (seed
   var rng = random.new(seed +% 1), compiled = List<Style>(), sheets = List<Sheet>()
   for _ in 0..4 {
     text = random_style(edit rng)
-    compiled.push(Style.decode(compile_style(text)))
+    compiled.push(style_of(text))
     sheets.push(read_sheet(text))
   }
 

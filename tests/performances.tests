@@ -30,33 +30,8 @@ pub fn any_fingering(edit rng: random.Rng) -> Fingering {
 // Every performance lasts twenty seconds.
 pub fn length(options: Options) -> Int { 20 * options.rate }
 
-pub fn performance(seed: u64, options: Options) -> List<TimedInput> {
-  with_transposes(untransposed_performance(seed, options), seed)
-}
-
-pub fn left_hand_performance(seed: u64, options: Options) -> List<TimedInput> {
-  with_transposes(untransposed_left_hand(seed, options), seed)
-}
-
-// Sets the transpose now and then, on an input's frame or between two. Small values are common, so
-// that neighboring keys often ask for the same pitch.
-fn with_transposes(inputs: [TimedInput], seed: u64) -> List<TimedInput> {
-  var rng = random.new(seed +% 2), mixed = List<TimedInput>()
-  for timed in inputs {
-    if mixed.last() is some(last) and rng.chance(0.05) {
-      at = [last.at, rng.between(last.at, timed.at), timed.at][rng.below(3)]
-      transpose = [rng.between(-12, 12), rng.between(-2, 2), 12 * rng.between(-1, 1)][rng.below(3)]
-      mixed.push(TimedInput { at, input: :set_transpose(transpose) })
-    }
-
-    mixed.push(timed)
-  }
-
-  mixed
-}
-
-// Mostly keys, with a button now and then. Many inputs share a frame.
-fn untransposed_performance(seed: u64, options: Options) -> List<TimedInput> {
+// Mostly the keys of both hands, with a button now and then. Many inputs share a frame.
+pub fn two_hand_performance(seed: u64, options: Options) -> List<TimedInput> {
   var rng = random.new(seed), held = List<Int>(), at = 0
   var inputs: List<TimedInput> = [TimedInput { at, input: :start(:main) }]
   while at < length(options) - 1 {
@@ -67,7 +42,7 @@ fn untransposed_performance(seed: u64, options: Options) -> List<TimedInput> {
     if rng.chance(0.7) { at += rng.below(options.rate * 300 / 1000) }
   }
 
-  inputs + [TimedInput { at: length(options) - 1, input: :all_off }]
+  with_transposes(inputs + [TimedInput { at: length(options) - 1, input: :all_off }], seed)
 }
 
 // Handfuls are well below the split, and single keys are on both sides of it.
@@ -96,7 +71,7 @@ fn gesture(edit rng: random.Rng, edit held: List<Int>, split: Int) -> List<Input
 
 // A few fingers land and lift one at a time, so grips overlap and keys are brushed. The times are
 // on a grid of 20 ms, so that many fall on the very frame that a wait ends.
-fn untransposed_left_hand(seed: u64, options: Options) -> List<TimedInput> {
+pub fn left_hand_performance(seed: u64, options: Options) -> List<TimedInput> {
   var rng = random.new(seed), held = List<Int>(), at = 0
   var inputs: List<TimedInput> = [TimedInput { at, input: :start_on_chord(:main) }]
   while at < length(options) {
@@ -107,7 +82,7 @@ fn untransposed_left_hand(seed: u64, options: Options) -> List<TimedInput> {
     if rng.chance(0.6) { at += rng.between(1, 9) * options.rate * 20 / 1000 }
   }
 
-  inputs
+  with_transposes(inputs, seed)
 }
 
 fn finger_move(edit rng: random.Rng, edit held: List<Int>, split: Int) -> List<Input> {
@@ -152,6 +127,23 @@ fn button(edit rng: random.Rng, split: Int) -> List<Input> {
 pub fn any_start(edit rng: random.Rng) -> Input {
   section = Section.all[rng.below(Section.all.size)]
   if rng.chance(0.7) { :start(section) } else { :start_on_chord(section) }
+}
+
+// Sets the transpose now and then, on an input's frame or between two. Small values are common, so
+// that neighboring keys often ask for the same pitch.
+fn with_transposes(inputs: [TimedInput], seed: u64) -> List<TimedInput> {
+  var rng = random.new(seed +% 2), mixed = List<TimedInput>()
+  for timed in inputs {
+    if mixed.last() is some(last) and rng.chance(0.05) {
+      at = [last.at, rng.between(last.at, timed.at), timed.at][rng.below(3)]
+      transpose = [rng.between(-12, 12), rng.between(-2, 2), 12 * rng.between(-1, 1)][rng.below(3)]
+      mixed.push(TimedInput { at, input: :set_transpose(transpose) })
+    }
+
+    mixed.push(timed)
+  }
+
+  mixed
 }
 
 // These two leave out keys that are off the end of the keyboard.

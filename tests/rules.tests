@@ -1,17 +1,17 @@
 // Tries the rules in NOTES.md on long, random performances, seeing only what a caller would.
 
 import backingband {
-  Style, compile_style, Band, Chord, Fingering, Input, Note, NoteEvent, Options, Part, TimedInput,
-  VoiceCount,
+  Band, Chord, Fingering, Input, Note, NoteEvent, Options, Part, Style, TimedInput, VoiceCount,
 }
 import random
 import ../styles
+import ./helpers { style_of }
 import ./performances {
   any_fingering, any_start, between, button_performance, each_keyboard, left_hand_performance,
-  length, part_of, perform, performance,
+  length, part_of, perform, two_hand_performance,
 }
 
-fn new_band(options: Options) -> Band { Band.new(styles.all(), options) }
+fn pop_band(options: Options) -> Band { Band.new(styles.all(), options) }
 
 // Follows events as an instrument would, and fails the test at one that it couldn't obey.
 fn follow(edit sounding: Map<Int, Note>, events: [NoteEvent]) {
@@ -30,7 +30,8 @@ fn follow(edit sounding: Map<Int, Note>, events: [NoteEvent]) {
 
 test "every note is stopped once, in order and within the voices" (seed: u64, voices: VoiceCount) {
   options = each_keyboard(seed, voices)
-  events = perform(each(performance(seed, options), button_performance(seed, options)), options)
+  events =
+    perform(each(two_hand_performance(seed, options), button_performance(seed, options)), options)
   var sounding = Map<Int, Note>()
   follow(edit sounding, events)
   expect sounding.is_empty() and events.all(event => event.voice < voices)
@@ -39,14 +40,14 @@ test "every note is stopped once, in order and within the voices" (seed: u64, vo
 
 test "the size of the blocks changes nothing" (seed: u64, voices: VoiceCount, block: u8) {
   options = each_keyboard(seed, voices)
-  inputs = each(performance(seed, options), button_performance(seed, options))
+  inputs = each(two_hand_performance(seed, options), button_performance(seed, options))
   frames = (20 + Int(block)) * options.rate / 1000
   expect perform(inputs, options, frames) == perform(inputs, options)
 }
 
 test "the melody is the same with and without the band" (seed: u64, few: u8) {
   options = each_keyboard(seed, 1 + Int(few) % 8)
-  inputs = performance(seed, options).filter(timed => timed.input is not (:stop | :ending))
+  inputs = two_hand_performance(seed, options).filter(timed => timed.input is not (:stop | :ending))
   right_hand = inputs.filter(timed => match timed.input {
     :press(key, _) | :release(key) => key >= options.split
     :all_off | :set_transpose(_) => true
@@ -62,7 +63,7 @@ test "with few voices, a bass or harmony note only ends early for a higher part"
   few: u8,
 ) {
   options = each_keyboard(seed, 1 + Int(few) % 10)
-  inputs = performance(seed, options)
+  inputs = two_hand_performance(seed, options)
   events = perform(inputs, options)
   full_stops = Set.of(
     perform(inputs, Options { ..options, voices: 32 })
@@ -99,8 +100,8 @@ test "a handful that isn't a chord changes no note, whatever was played before" 
   voices: VoiceCount,
 ) {
   options = each_keyboard(seed, voices)
-  inputs = performance(seed, options)
-  var band = new_band(options)
+  inputs = two_hand_performance(seed, options)
+  var band = pop_band(options)
   for second in 1..20 {
     at = second * options.rate
     band.play(between(inputs, band.now, at), at)
@@ -146,7 +147,7 @@ fn slap(edit rng: random.Rng, keys: [Int], rate: Int, start: Int) -> List<TimedI
 
 test "a quick handful is taken whole or not at all, however its fingers land and lift" (seed: u64) {
   options = Options { ..each_keyboard(seed), fingering: each(Fingering.all) }
-  var rng = random.new(seed), band = new_band(options)
+  var rng = random.new(seed), band = pop_band(options)
   var left_hand = List.filled_by(options.split, key => key)
   for _ in 0..50 {
     rng.shuffle(edit left_hand)
@@ -160,7 +161,7 @@ test "a quick handful is taken whole or not at all, however its fingers land and
 test "letting go of a grip gives no easy chord, whatever else is down" (seed: u64) {
   options = Options { rate: 1000 }
   inputs = left_hand_performance(seed, options)
-  var rng = random.new(~seed), band = new_band(options)
+  var rng = random.new(~seed), band = pop_band(options)
   for second in 1..20 {
     at = second * options.rate
     band.play(between(inputs, band.now, at), at)
@@ -195,35 +196,45 @@ test "changing the fingering and changing it back changes nothing" (seed: u64, v
   expect perform(changed.sorted_by(timed => timed.at), options) == perform(inputs, options)
 }
 
-test "fills move no barline, and no note of the bass or harmony" (seed: u64) {
-  options = each_keyboard(seed)
-  inputs = each(performance(seed, options), button_performance(seed, options))
-  others = inputs.filter(timed => timed.input != :fill)
-  var filled = new_band(options), plain = new_band(options)
+// Plays two bands side by side, and compares them after each block. The plain one has its own
+// options and inputs.
+fn compare_bands(
+  options: Options,
+  inputs: [TimedInput],
+  plain_options: Options,
+  plain_inputs: [TimedInput],
+  compare: fn(Band, Band),
+) {
+  var band = pop_band(options), plain = pop_band(plain_options)
   for block in 1..=200 {
     until = length(options) * block / 200
-    filled.play(between(inputs, filled.now, until), until)
-    plain.play(between(others, plain.now, until), until)
+    band.play(between(inputs, band.now, until), until)
+    plain.play(between(plain_inputs, plain.now, until), until)
+    compare(band, plain)
+  }
+}
+
+test "fills move no barline, and no note of the bass or harmony" (seed: u64) {
+  options = each_keyboard(seed)
+  inputs = each(two_hand_performance(seed, options), button_performance(seed, options))
+  others = inputs.filter(timed => timed.input != :fill)
+  compare_bands(options, inputs, options, others, (filled, plain) => {
     expect filled.transport() == plain.transport()
     for part in [Part.bass, Part.harmony] {
       expect part_of(filled.notes(), part) == part_of(plain.notes(), part)
     }
-  }
+  })
 }
 
 test "transposing changes no chord that's shown, no drum and no beat" (seed: u64) {
   options = each_keyboard(seed)
-  inputs = each(performance(seed, options), left_hand_performance(seed, options))
+  inputs = each(two_hand_performance(seed, options), left_hand_performance(seed, options))
   others = inputs.filter(timed => timed.input is not :set_transpose(_))
-  var moved = new_band(options), plain = new_band(Options { ..options, transpose: 0 })
-  for block in 1..=200 {
-    until = length(options) * block / 200
-    moved.play(between(inputs, moved.now, until), until)
-    plain.play(between(others, plain.now, until), until)
+  compare_bands(options, inputs, Options { ..options, transpose: 0 }, others, (moved, plain) => {
     expect moved.slash_chord == plain.slash_chord and moved.chord == plain.chord
     expect moved.transport() == plain.transport() and moved.tempo() == plain.tempo()
     expect part_of(moved.notes(), :drums) == part_of(plain.notes(), :drums)
-  }
+  })
 }
 
 test "no melody note outlasts the keys, however the transpose has changed" (
@@ -231,8 +242,8 @@ test "no melody note outlasts the keys, however the transpose has changed" (
   voices: VoiceCount,
 ) {
   options = each_keyboard(seed, voices)
-  inputs = between(performance(seed, options), 0, length(options) - 1)
-  var band = new_band(options), sounding = Map<Int, Note>(), down = Set<Int>()
+  inputs = between(two_hand_performance(seed, options), 0, length(options) - 1)
+  var band = pop_band(options), sounding = Map<Int, Note>(), down = Set<Int>()
   for index, timed in inputs {
     if timed.input is :press(key, _) { down.add(key) }
     if timed.input is :release(key) { _ = down.swap_remove(key) }
@@ -260,8 +271,8 @@ test "the bass and harmony stay in the moved chord, and stop with the band" (
   voices: VoiceCount,
 ) {
   options = each_keyboard(seed, voices)
-  inputs = performance(seed, options)
-  var band = new_band(options), sounding = Map<Int, Note>()
+  inputs = two_hand_performance(seed, options)
+  var band = pop_band(options), sounding = Map<Int, Note>()
   for block in 1..=400 {
     until = length(options) * block / 400
     band.play(between(inputs, band.now, until), until)
@@ -284,7 +295,7 @@ fn busy_style(beats: Int, steps: Int) -> Style {
   all = "{drums}bass {"8".repeat(beats * steps)}\nharmony {"x".repeat(beats * steps)}\n"
   text =
     "tempo 300\nbeats {beats}\nsteps {steps}\nintro\n{all}main\n{all}fill\n{drums}ending\n{all}"
-  Style.decode(compile_style(text))
+  style_of(text)
 }
 
 test "notes pair up across changes between extreme styles" {
@@ -292,7 +303,7 @@ test "notes pair up across changes between extreme styles" {
   seed: u64 = each(1, 2, 3, 4)
   options = each_keyboard(seed, each(1, 5, 32))
   var band = Band.new(extremes, options)
-  band.play(performance(seed, options), length(options))
+  band.play(two_hand_performance(seed, options), length(options))
   var sounding = Map<Int, Note>()
   follow(edit sounding, band.notes())
   expect sounding.is_empty() and band.notes().size > 50
@@ -303,7 +314,7 @@ test "however a song ends, a style that it never played has its own tempo or a l
 ) {
   options = Options { rate: 1000 }
   inputs = button_performance(seed, options)
-  var rng = random.new(~seed), band = new_band(options)
+  var rng = random.new(~seed), band = pop_band(options)
   tempos = styles.all().map(style => style.tempo())
   for second in 1..20 {
     at = second * options.rate
@@ -335,7 +346,7 @@ test "starts during an ending are the same as the last of them, sent as the endi
 ) {
   options = Options { rate: 1000, voices }
   inputs = button_performance(seed, options)
-  var rng = random.new(~seed), band = new_band(options)
+  var rng = random.new(~seed), band = pop_band(options)
   for at in 2000..20_000 by 2000 {
     // The hand is left time to settle, since a chord that's read on the last frame comes before a
     // kept start, and after one that's sent.
