@@ -12,6 +12,9 @@ pub type Rate = Int where 1_000 <= it <= max_rate
 
 pub const max_rate = 1_000_000
 
+// Audio is made this many frames at a time.
+pub const chunk_size = 64
+
 // As in MIDI's clock. It divides into both sixteenth notes and triplets.
 pub const ticks_per_beat = 24
 

@@ -1,12 +1,9 @@
 // One voice's sound. It's made in chunks of a fixed size, counted from the start of its note, so
 // the inner loop is all vector arithmetic and the sound doesn't depend on the caller's block size.
 
-import math { pi }
-import random
-import ./notes { Note, Rate, max_rate }
+import ./noise { Hiss, Playhead }
+import ./notes { Note, Rate, chunk_size }
 import ./patches { Curve, patch_for }
-
-const chunk_size = 64
 
 // This is below the smallest step of a 16-bit sample.
 const inaudible = 0.00001
@@ -36,9 +33,7 @@ pub type Oscillator {
   release_ms: F64 = 1.0,
   phase: F64 = 0.0,
   bend_phase: F64 = 0.0,
-  noise_seed: u32 = 1,
-  // How many frames have been taken from the latest piece of noise.
-  noise_used: Size = 0,
+  playhead: Playhead = Playhead.new(),
   // Where the last chunk left off. The next one slides from these, so that nothing clicks.
   last_tone: F32 = 0.0,
   last_noise: F32 = 0.0,
@@ -67,7 +62,7 @@ pub fn Oscillator.start(edit self, note: Note, rate: Rate) {
     cycles_per_frame: hertz / F64(rate),
     ratio: patch.ratio,
     release_ms: patch.release_ms,
-    noise_seed: @noise_seed +% u32(note.key),
+    playhead: @playhead.for_next_note(note.key),
     leftover: @last_sample(),
   }
 }
@@ -119,13 +114,7 @@ inline fn Oscillator.make_chunk(edit self, hiss: Hiss) {
   (phase, bend_phase, depth) = (F32(@phase), F32(@bend_phase), F32(@depth.value))
   (tone, noise) = (F32(@tone.value), F32(@noise.value))
   (last_tone, last_noise, leftover) = (@last_tone, @last_noise, @leftover)
-
-  // Each piece of noise comes from a new place in the table, so a cymbal doesn't audibly repeat.
-  in_piece = @noise_used % hiss.piece_size
-  if in_piece < chunk_size { @noise_seed = (@noise_seed *% 1_664_525) +% 1_013_904_223 }
-  place = Int(@noise_seed >> 20) * hiss.piece_size / chunk_size
-  noise_samples = hiss.samples[place + in_piece..][..chunk_size]
-  @noise_used = in_piece + chunk_size
+  noise_samples = hiss.next_chunk(edit @playhead)
 
   for i in 0..chunk_size {
     frame = frame_numbers[i]
@@ -161,58 +150,4 @@ fn count_frames() -> [F32; chunk_size] {
   var numbers = [F32(0.0); chunk_size]
   for i in 0..chunk_size { numbers[i] = F32(i) }
   numbers
-}
-
-const table_size = 4096 + chunk_size
-
-// Differences of white noise, which keeps the hiss and takes out the rumble.
-const noise_table: [F32; table_size] = make_noise()
-
-// The rate at which that table sounds as it's meant to.
-const noise_rate = 44_100
-
-fn make_noise() -> [F32; table_size] {
-  var rng = random.new(1), samples = [F32(0.0); table_size], last = 0.0
-  for edit sample in samples {
-    white = 2.0 * rng.float() - 1.0
-    sample = F32(0.7 * white - 0.55 * last)
-    last = white
-  }
-
-  samples
-}
-
-// The noise table, as it's played at some rate. Played any faster than its own, most of its energy
-// would be too high to hear, so it's stretched to keep its pitch.
-pub type Hiss {
-  // How many frames a chunk's worth of the table now lasts.
-  piece_size: Int where chunk_size <= it <= chunk_size * max_rate / noise_rate,
-  samples: List<F32>,
-} where samples.size == table_size * piece_size / chunk_size + chunk_size
-
-pub fn Hiss.new(rate: Rate) -> Hiss {
-  piece_size = max(chunk_size, chunk_size * rate / noise_rate)
-  samples = List.filled_by(table_size * piece_size / chunk_size + chunk_size, frame => {
-    noise_between(
-      frame * chunk_size / piece_size,
-      F64(frame * chunk_size % piece_size) / F64(piece_size),
-    )
-  })
-
-  Hiss { piece_size, samples }
-}
-
-// Returns the noise a fraction of a sample after one of the table's, by a Lanczos filter over the
-// nearest eight. A straight line between two would dull it.
-fn noise_between(index: Size, past: F64) -> F32 {
-  if past == 0.0 { return noise_table[index % table_size] }
-
-  var sum = 0.0
-  for offset in -3..=4 {
-    angle = pi * (F64(offset) - past)
-    weight = 4.0 * angle.sin() * (angle / 4.0).sin() / (angle * angle)
-    sum += weight * F64(noise_table[(index + offset).floor_mod(table_size)])
-  }
-
-  F32(sum)
 }

@@ -1,4 +1,5 @@
 import math { tau }
+import random
 import ./notes { Key, Part }
 
 const hiss = Hiss.new(16_000)

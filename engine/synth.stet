@@ -2,8 +2,9 @@
 
 must only panic explicitly
 
+import ./noise { Hiss }
 import ./notes { Frame, NoteEvent, Rate, max_voices }
-import ./oscillator { Hiss, Oscillator }
+import ./oscillator { Oscillator }
 
 // How many frames are mixed at a time, on the stack.
 const mix_size = 256
