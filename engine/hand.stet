@@ -75,7 +75,8 @@ pub fn Hand.press(edit self, at: Frame, key: Key) {
     @was_struck(other) == (other == key or (old self).was_struck(other))
   }
 
-  claim @settles_at() == at + @rate / 25
+  // The wait is 40 ms. It's spelled out, so that a slip in `press_wait_ms` can't change the claim.
+  claim @settles_at() == at + @rate * 40 / 1000
 
   @held[key / 12] |= bit_of(key)
   @struck[key / 12] |= bit_of(key)
@@ -233,28 +234,26 @@ spec fn fingered_notes(chord: Chord, may_be_easy: Bool) -> NoteMask {
 }
 
 fn Hand.held_or_struck(self) -> Keys {
-  claim every octave in 0..result.size { result[octave] == @held[octave] | @struck[octave] }
   claim every key: Key { has_key(result, key) == @reads(key) }
 
-  var keys = @held
-  for octave in 0..keys.size {
-    invariant keys[10] < 1 << 8  // This saves a guard at run time.
-
-    keys[octave] |= @struck[octave]
-  }
-
-  keys
+  @merge_keys((held, struck) => held | struck)
 }
 
 fn Hand.held_and_struck(self) -> Keys {
-  claim every octave in 0..result.size { result[octave] == @held[octave] & @struck[octave] }
   claim every key: Key { has_key(result, key) == (@is_down(key) and @was_struck(key)) }
+
+  @merge_keys((held, struck) => held & struck)
+}
+
+// Merges the held keys with the struck ones, an octave at a time.
+inline fn Hand.merge_keys(self, merge: pure fn(NoteMask, NoteMask) -> NoteMask) -> Keys {
+  claim every octave in 0..result.size { result[octave] == merge(@held[octave], @struck[octave]) }
 
   var keys = @held
   for octave in 0..keys.size {
     invariant keys[10] < 1 << 8  // This saves a guard at run time.
 
-    keys[octave] &= @struck[octave]
+    keys[octave] = merge(@held[octave], @struck[octave])
   }
 
   keys
