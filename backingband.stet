@@ -365,7 +365,7 @@ fn Band.handle(edit self, at: Frame, input: Input) {
   claim if input is :fill { identical(@timekeeper(), (old self).timekeeper()) }
   claim identical(@hand, moved(old @hand, @split, TimedInput { at, input }))
   claim if input is :fill { identical(self, Band { ..old self, form: @form }) }
-  claim if input is :fill { @form.is_in_step_with(old @form) }
+  claim if input is :fill { @form.is_same_but_for_fills(old @form) }
 
   // A change of fingering changes nothing else: no note, chord or beat, and no wait for the keys.
   claim if input is :set_fingering(fingering) {
@@ -562,7 +562,7 @@ fn Band.set_transpose(edit self, at: Frame, transpose: Transpose) {
 
 fn Band.set_tempo(edit self, tempo: Tempo) {
   @clock.set_tempo(tempo)
-  @form.keep_own_tempo()
+  @form.keep_players_tempo()
 }
 
 fn Band.start(edit self, at: Frame, section: Section) {

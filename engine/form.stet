@@ -31,7 +31,7 @@ pub type Form {
   pub readonly style: Size = 0,
   next_style: Size = 0,
   // Whether the player has set or tapped a tempo since the latest choice of style.
-  has_own_tempo: Bool = false,
+  has_players_tempo: Bool = false,
   pub readonly transport: Transport = :stopped,
   is_ending_asked: Bool = false,
   // What the transport becomes when the ending runs out. Only a kept start makes it anything else.
@@ -128,24 +128,24 @@ pub fn Form.ask_for_ending(edit self) {
 pub fn Form.select_style(edit self, index: Size) {
   require index < @styles.size
 
-  (@next_style, @has_own_tempo) = (index, false)
+  (@next_style, @has_players_tempo) = (index, false)
   if @transport is not :playing(_) { @style = index }
 }
 
-pub fn Form.keep_own_tempo(edit self) { @has_own_tempo = true }
+pub fn Form.keep_players_tempo(edit self) { @has_players_tempo = true }
 
 // Returns the tempo that a style that's waiting to begin would bring, if the band stopped now.
 pub fn Form.waiting_tempo(self) -> Tempo? {
-  if @next_style == @style or @has_own_tempo { return none }
+  if @next_style == @style or @has_players_tempo { return none }
   @styles[@next_style].tempo()
 }
 
 // Whether two forms differ only in their fills.
-pub spec fn Form.is_in_step_with(self, other: Form) -> Bool {
+pub spec fn Form.is_same_but_for_fills(self, other: Form) -> Bool {
   identical(@styles, other.styles)
     and @style == other.style
     and @next_style == other.next_style
-    and @has_own_tempo == other.has_own_tempo
+    and @has_players_tempo == other.has_players_tempo
     and @transport == other.transport
     and @is_ending_asked == other.is_ending_asked
     and @after_ending == other.after_ending
@@ -155,10 +155,10 @@ pub spec fn Form.without_fills(self) -> Form {
   Form { ..self, is_fill_asked: false, is_filling: false, has_crash: false }
 }
 
-// This is only here for its claim: whatever their fills are doing, two forms that are in step stay
-// so.
+// This is only here for its claim: two forms that differ only in their fills stay that way,
+// whatever those fills are doing.
 pub fn advance_both(edit one: Form, edit other: Form) {
-  claim if (old one).is_in_step_with(old other) { one.is_in_step_with(other) }
+  claim if (old one).is_same_but_for_fills(old other) { one.is_same_but_for_fills(other) }
 
   one.advance()
   other.advance()

@@ -80,7 +80,7 @@ spec fn Timekeeper.given(self, timed: TimedInput) -> Timekeeper {
 spec fn Timekeeper.with_tempo(self, tempo: Tempo) -> Timekeeper {
   var next = self
   next.clock.set_tempo(tempo)
-  next.form.keep_own_tempo()
+  next.form.keep_players_tempo()
   next
 }
 
