@@ -9,7 +9,7 @@ pub module
 import ./engine/beat { BeatClock, Taps }
 import ./engine/chords { is_in_chord }
 import ./engine/drummer { Drummer }
-import ./engine/form { Form }
+import ./engine/form { Form, Standby }
 import ./engine/hand { Hand }
 import ./engine/notation
 import ./engine/notes
@@ -453,9 +453,9 @@ fn Band.handle(edit self, at: Frame, input: Input) {
     :start_on_chord(section) => @form.wait_for_chord(section)
     :fill => @form.ask_for_fill()
     :ending => @form.ask_for_ending()
-    :stop => @stop(at)
+    :stop => @end_song(at, :stopped)
     :all_off => {
-      @stop(at)
+      @end_song(at, :stopped)
       @hand.forget()
       @voices.stop_where(at, _ => true)
     }
@@ -574,30 +574,25 @@ fn Band.start(edit self, at: Frame, section: Section) {
   @clock.restart(at)
 }
 
-fn Band.stop(edit self, at: Frame) {
+// Ends the song, for a stop or an ending that has run out. If `next` begins another, its first tick
+// is on this frame.
+fn Band.end_song(edit self, at: Frame, next: Standby) {
   claim @voices.keeps_melody(old @voices)
   claim every voice, slot in @voices.playing { slot is none or slot == old @voices.playing[voice] }
 
+  // The tempo comes first, since no style is left waiting once the form has ended the song.
   if @form.waiting_tempo() is some(tempo) { @clock.set_tempo(tempo) }
-  @form.stop()
-  silence(edit @drummer, edit @bass, edit @harmony, edit @voices, at)
+  @form.end_song(next)
+  if @form.is_running() { @clock.restart(at) }
+
+  @drummer = Drummer.new()
+  @bass = Player.new(:bass)
+  @harmony = Player.new(:harmony)
+  @voices.stop_where(at, note => note.part != :melody)
 }
 
-// It takes the parts and not the Band, whose claims don't hold again until it returns.
-fn silence(
-  edit drummer: Drummer,
-  edit bass: Player,
-  edit harmony: Player,
-  edit voices: Voices,
-  at: Frame,
-) {
-  drummer = Drummer.new()
-  bass = Player.new(:bass)
-  harmony = Player.new(:harmony)
-  voices.stop_where(at, note => note.part != :melody)
-}
-
-// Moves the strokes that are under way. Like `silence`, it takes the parts and not the Band.
+// Moves the strokes that are under way. It takes the parts and not the Band, whose claims don't
+// hold again until it returns.
 fn change_chord(
   bass: Player,
   harmony: Player,
@@ -731,17 +726,10 @@ fn Band.tick(edit self, at: Frame) {
   claim @hand.readings_left() == (old @hand).readings_left()
   claim @voices.keeps_melody(old @voices)
 
-  waiting_tempo = @form.waiting_tempo()
   @clock.advance()
+  if @form.has_run_out() { return @end_song(at, @form.after_ending) }
+
   @form.advance()
-
-  // The ending has run out. If a kept start begins the next song, its first tick is on this frame.
-  if @form.transport is not :playing(_) {
-    if waiting_tempo is some(tempo) { @clock.set_tempo(tempo) }
-    if @form.is_running() { @clock.restart(at) }
-    return silence(edit @drummer, edit @bass, edit @harmony, edit @voices, at)
-  }
-
   @drummer.count_tick(edit @voices, at)
   @bass.count_tick(edit @voices, at)
   @harmony.count_tick(edit @voices, at)

@@ -113,8 +113,9 @@ pub fn Form.keep_start(edit self, start: Standby) {
   if @is_ending_asked or is_in_ending { @after_ending = start }
 }
 
-pub fn Form.stop(edit self) {
-  (@transport, @after_ending) = (:stopped, :stopped)
+// Forgets the song and any kept start, and takes up a style that's waiting.
+pub fn Form.end_song(edit self, next: Standby) {
+  (@transport, @after_ending) = (next, :stopped)
   @style = @next_style
   (@is_ending_asked, @is_fill_asked, @is_filling, @has_crash) = (false, false, false, false)
 }
@@ -122,7 +123,11 @@ pub fn Form.stop(edit self) {
 pub fn Form.ask_for_fill(edit self) { @is_fill_asked = @is_running() }
 
 pub fn Form.ask_for_ending(edit self) {
-  if @is_running() { (@is_ending_asked, @after_ending) = (true, :stopped) } else { @stop() }
+  if @is_running() {
+    (@is_ending_asked, @after_ending) = (true, :stopped)
+  } else {
+    @end_song(:stopped)
+  }
 }
 
 pub fn Form.select_style(edit self, index: Size) {
@@ -160,12 +165,24 @@ pub spec fn Form.without_fills(self) -> Form {
 pub fn advance_both(edit one: Form, edit other: Form) {
   claim if (old one).is_same_but_for_fills(old other) { one.is_same_but_for_fills(other) }
 
-  one.advance()
-  other.advance()
+  if one.has_run_out() { one.end_song(one.after_ending) } else { one.advance() }
+  if other.has_run_out() { other.end_song(other.after_ending) } else { other.advance() }
 }
 
-// Moves on by one tick. When the ending runs out, the band stops, and then any kept start acts.
+// Whether the ending has no tick left, so that the song has to end where it would have advanced.
+pub fn Form.has_run_out(self) -> Bool {
+  claim result == @has_played_ending()
+
+  @transport is :playing(position)
+    and position.section is :ending
+    and position.tick + 1 >= @ticks_per_bar()
+    and position.bar + 1 >= bars_in(@styles[@style].header, :ending)
+}
+
+// Moves on by one tick.
 pub fn Form.advance(edit self) {
+  proved require not @has_played_ending()
+
   // No bar is cut short or stretched.
   claim if old @transport is :playing(last) and @transport is :playing(next) {
     next.tick == if last.tick + 1 < (old self).ticks_per_bar() { last.tick + 1 } else { 0 }
@@ -188,7 +205,7 @@ pub fn Form.advance(edit self) {
 }
 
 fn Form.cross_barline(edit self, last: Position) {
-  (section, bar) = @bar_after(last) else return @run_out()
+  (section, bar) = @bar_after(last)
   @has_crash = @is_filling or (last.section is :intro and section is :main)
   @is_filling = false
 
@@ -198,19 +215,13 @@ fn Form.cross_barline(edit self, last: Position) {
   @transport = :playing(Position { section, bar: if changes_style { 0 } else { bar }, tick: 0 })
 }
 
-fn Form.run_out(edit self) {
-  next = @after_ending
-  @stop()
-  @transport = next
-}
-
-fn Form.bar_after(self, last: Position) -> (Section, Size)? {
+fn Form.bar_after(self, last: Position) -> (Section, Size) {
   if @is_ending_asked and last.section is not :ending { return (:ending, 0) }
   if last.bar + 1 < bars_in(@styles[@style].header, last.section) {
     return (last.section, last.bar + 1)
   }
 
-  if last.section is :ending { none } else { (:main, 0) }
+  (:main, 0)
 }
 
 // Returns the step that begins on the latest tick, if one does.

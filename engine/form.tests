@@ -13,7 +13,7 @@ fn new_form() -> Form {
 fn Form.beats(edit self, count: Size) -> Text {
   var shown = ""
   for _ in 0..count * ticks_per_beat {
-    @advance()
+    if @has_run_out() { @end_song(@after_ending) } else { @advance() }
     if @transport is :playing(position) and position.tick == 0 { shown.add("|") }
     step = @step() else continue
     drum = Drum.all.first_where(drum => step.drums & drum.bit() != 0)

@@ -60,7 +60,7 @@ spec fn Timekeeper.given(self, timed: TimedInput) -> Timekeeper {
     :ending => next.form.ask_for_ending()
     :stop | :all_off => {
       if @form.waiting_tempo() is some(tempo) { next.clock.set_tempo(tempo) }
-      next.form.stop()
+      next.form.end_song(:stopped)
     }
     :tap => {
       tapped = next.taps.tap(timed.at)
@@ -119,10 +119,12 @@ spec fn Timekeeper.ticked(self) -> Timekeeper {
 
   var next = self
   next.clock.advance()
-  next.form.advance()
-  if next.form.transport is not :playing(_) {
+  if @form.has_played_ending() {
     if @form.waiting_tempo() is some(tempo) { next.clock.set_tempo(tempo) }
+    next.form.end_song(@form.after_ending)
     if next.form.is_running() { next.clock.restart(@clock.next_tick) }
+  } else {
+    next.form.advance()
   }
 
   Timekeeper { ..next, form: next.form.without_fills() }
