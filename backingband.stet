@@ -470,6 +470,8 @@ fn Band.handle(edit self, at: Frame, input: Input) {
   }
 }
 
+// This and `stop_key` repeat some of `handle`'s claims on the melody, on purpose. They're steps in
+// its proof, which is otherwise too long for the prover to find.
 fn Band.press(edit self, at: Frame, key: Key, velocity: Velocity) {
   spec is_heard = key >= old @split or old @form.transport is :stopped
 
@@ -635,7 +637,6 @@ fn Band.run_until(edit self, until: Frame) {
   claim if @form.is_running() { @clock.next_tick >= until }
   claim if (old @form).plays_on() { @form.plays_on() }
   claim if (old @form).is_steady() { @keeps_barlines(old self) }
-  claim if (old @hand).has_no_chord() { @slash_chord == old @slash_chord }
   claim @slash_chord == ((old @hand).chord_read_before(until) else old @slash_chord)
   claim identical(@hand, (old @hand).rested_until(until))
   claim identical(@timekeeper(), (old self).timekeeper().run_until(until))
@@ -682,8 +683,8 @@ fn Band.read_chord(edit self, at: Frame) {
 
   claim @voices.keeps_melody(old @voices)
 
+  before = @sounding_chord()
   slash = @hand.settle(at) else return
-  before = @slash_chord?.moved_by(@transpose)
   (@chord, @slash_chord) = (slash.chord, slash)
   change_chord(@bass, @harmony, edit @voices, at, before, slash.moved_by(@transpose))
 
