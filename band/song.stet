@@ -51,6 +51,8 @@ fn Band.tick(edit self, at: Frame) {
   if @form.has_run_out() { return @end_song(at, @form.after_ending) }
 
   @form.advance()
+  prove identical(@form.without_fills(), (old self).timekeeper().ticked().form)
+
   @drummer.count_tick(edit @voices, at)
   @bass.count_tick(edit @voices, at)
   @harmony.count_tick(edit @voices, at)
@@ -81,6 +83,10 @@ fn Band.play_step(edit self, at: Frame, step: Step) {
 // Ends the song, for a stop or an ending that has run out. If `next` begins another, its first tick
 // is on this frame.
 fn Band.end_song(edit self, at: Frame, next: Standby) {
+  claim if next is :stopped {
+    identical(@timekeeper(), (old self).timekeeper().given(TimedInput { at, input: :stop }))
+  }
+
   claim @voices.keeps_melody(old @voices)
   claim every voice, slot in @voices.playing { slot is none or slot == old @voices.playing[voice] }
 

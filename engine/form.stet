@@ -183,6 +183,10 @@ pub fn Form.has_run_out(self) -> Bool {
 pub fn Form.advance(edit self) {
   proved require not @has_played_ending()
 
+  claim if old @transport is :playing(last) and last.section is :ending {
+    @continues_ending(old self)
+  }
+
   // No bar is cut short or stretched.
   claim if old @transport is :playing(last) and @transport is :playing(next) {
     next.tick == if last.tick + 1 < (old self).ticks_per_bar() { last.tick + 1 } else { 0 }

@@ -36,6 +36,8 @@ pub fn Player.rest(edit self, edit voices: Voices, at: Frame) {
 }
 
 pub fn Player.count_tick(edit self, edit voices: Voices, at: Frame) {
+  claim every voice, slot in voices.playing { slot is none or slot == old voices.playing[voice] }
+
   if @ticks_left == 1 { @rest(edit voices, at) }
   if @ticks_left > 0 { @ticks_left -= 1 }
 }
