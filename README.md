@@ -1,8 +1,8 @@
 # backingband
-The backing band of a home keyboard, as a Stet package. Give it timed key presses, buttons and tempo taps. It recognizes the left hand's chords, and plays drums, bass and harmony that follow them on one beat clock. You get timed notes back, and 16-bit audio if you want it. It uses no clock, files or devices of its own.
+This Stet package is the backing band of a home keyboard, for programs such as a toy instrument or a music game. You give it timed key presses, buttons and tempo taps. It recognizes the left hand's chords, and plays drums, bass and harmony that follow them on one beat clock. You get timed notes back, and 16-bit audio if you want it. It uses no clock, files or devices of its own.
 
 ## Start here
-Add it with `stet add PATH/TO/THIS/FOLDER toy/backingband`, and then:
+In your own project, run `stet add PATH/TO/THIS/FOLDER toy/backingband`, and save this as src/main.stet. It plays one second of the pop style in A minor.
 
 ```stet
 import toy/backingband { Band, Synth, TimedInput }
@@ -29,9 +29,24 @@ fn main() {
 }
 ```
 
-Call `play` and `render` again for each block. Times are frames since the band was made, and a call's inputs have to be in order and inside its block, or it fails and changes nothing. `band.notes()` then still has the last block's notes, so don't send them on again. The size of the blocks makes no difference to the notes or the audio. Send `:all_off` at the end, to stop what's still sounding.
+`stet run src/main.stet` prints each note's frame, action, part and key, and begins like this:
 
-To hear a whole tune, `stet run demo/main.stet` writes saints.wav.
+```text
+2664 start bass 33
+2664 start drums 36
+2664 start drums 42
+2664 start harmony 52
+2664 start harmony 57
+2664 start harmony 60
+2664 start harmony 64
+8570 stop drums 42
+```
+
+Call `play` and `render` again for each block. Times are frames since the band was made, and a call's inputs have to be in order and inside its block, or it fails and changes nothing. `band.notes()` then still has the last block's notes, so don't send them on again. The size of the blocks makes no difference to the notes or the audio, and there's no limit on one call's notes. Send `:all_off` at the end, to stop what's still sounding.
+
+To hear a whole tune, run `stet run demo/main.stet` in this package's folder, which writes saints.wav.
+
+A program's first `stet release` with this package takes minutes, since it proves the package's claims again.
 
 ## The keyboard
 | Input | What it does |
@@ -47,6 +62,7 @@ To hear a whole tune, `stet run demo/main.stet` writes saints.wav.
 | `:set_fingering(fingering)` | Chooses `:full`, `:easy` or `:on_bass`, from the next time that the keys are read |
 | `:set_transpose(semitones)` | Sets the transpose, from -12 to 12. It's the new value, and not a step |
 
+- While the band is stopped, and isn't waiting for a chord, the whole keyboard is melody. So a left-hand key can then take a voice from the right hand.
 - `Band.new(styles, Options { rate: 48_000, voices: 8, split: 55, fingering: :easy, transpose: 2 })` changes the defaults, which are 44,100 frames a second, 16 voices (of at most 32), middle C, full fingering and a transpose of 0. Give `Synth.new` the same rate. If you only want notes, a rate of 1,000 counts in milliseconds.
 - From 44,100 to 192,000 frames a second, a drum hit's sound below 16 kHz is within 2 dB of what it is at 44,100, and the whole of it is at most 2 dB louder. Outside that range the mix may differ, and at low rates high notes have false tones.
 - For a display, there are `band.chord`, `band.slash_chord`, `band.fingering()`, `band.transpose`, `band.tempo()`, `band.style()` and `band.transport()`.
@@ -105,10 +121,10 @@ With a transpose of 2, a song that's fingered in C sounds in D.
 
 - **The melody** sounds that many semitones higher or lower, and its events carry the moved key. So does the left hand while the band is stopped. A note that would fall outside 0 to 127 isn't played. One that's held keeps its pitch when the transpose changes.
 - **The split, the fingerings and the display** go by the keys as they're pressed, so `band.chord` still matches the songbook.
-- **The bass and harmony** play the moved chord in their usual ranges, so 12 or -12 moves only the melody. They move as soon as the transpose changes. Drums keep their keys.
+- **The bass and harmony** play the moved chord in their usual ranges, so 12 or -12 moves only the melody. They move as soon as the transpose changes. Drums keep their keys, but when voices are short, a bass note that comes back may leave them without one.
 
 ## Writing a style
-`compile_style(text)` returns a style's bytes, and `Style.decode(bytes)` loads them. The built-in ones in styles/ take 174 to 284 bytes each, and engine/style.stet describes the format.
+`compile_style(text)` returns a style's bytes, and `Style.decode(bytes)` loads them. The built-in ones in styles/ take 174 to 284 bytes each, and engine/style.stet describes the format. Bytes that are cut short or malformed are refused, but there's no checksum, so a flipped bit can give a different style.
 
 ```text
 tempo 100
@@ -139,72 +155,44 @@ The settings and sections come in that order. A row has a symbol for each step, 
 | `harmony` | `1` to `6` are the chord's notes, counted up from the E below middle C, and `x` is the first four together |
 
 ## What's proved
-These hold for any styles, rate, split, fingering, transpose and number of voices. The main claims are on `Band` and its methods in backingband.stet, and rules/ defines their terms. Some are proved of a whole call of `play`, and others of each input, tick or reading within it. A *tick* is a 24th of a beat. A *reading* is a look at the left hand's keys, after a wait for the fingers.
+These hold for any styles and options. Some are proved of a whole call of `play`, and others of each input, tick or reading within it. A *tick* is a 24th of a beat, and a *reading* is a look at the left hand's keys, after a wait for the fingers.
 
-**Starts and stops.** A voice only starts a note when it's silent, and only stops the note that it's playing. After `:all_off` nothing is sounding, so every note has been stopped exactly once. No event uses a voice beyond the number that you asked for. That the events are in order and inside their block is only tested.
+- **Notes pair up.** A voice only starts a note when it's silent, and only stops the note that it's playing. After `:all_off` nothing is sounding. No event uses a voice beyond the number that you asked for.
+- **The melody is the player's.** A right-hand key starts its transposed note on its own frame, if that's within 0 to 127, and is silent once it's released. The band never starts or stops a melody note, or takes its voice. A note sounds on until its own key is touched, `:all_off` is sent, or a new melody note needs its pitch or finds that the melody has every voice.
+- **The chord is the last one that was read.** A reading that finds none keeps the chord and its bass note, and changes no note. A handful is judged whole: the chord has every key's note, except that in easy fingering it may leave out the nearest black and white notes below its root. Once the hand has settled on a full chord, that's the band's chord.
+- **The fingerings agree.** A full chord is the same in each, and only easy fingering finds any other. The bass note is always a note of the chord. Letting go of the latest grip gives no easy chord, unless the left hand has pressed a key since that grip was read.
+- **Settings disturb nothing else.** Only their own inputs change the fingering and the transpose. Neither input reads the keys, starts the band, touches a melody note, moves the beat, or changes the chord and bass note that are shown. A change of fingering touches no note at all, and nor does a change of transpose by whole octaves.
+- **The bass and harmony only play notes of the current chord,** moved by the transpose. A change of chord or transpose holds each note that the pattern still has, unless the bass needs a harmony note's voice. The band only sounds while it's playing, and none of its notes outlasts its length.
+- **Fills never shift the barline.** The beat, the tempo, the style and the place in the song are just what they'd have been without them. No bar gives way to the next before its last tick.
+- **A kept start leaves the ending whole.** It only acts on the frame where the ending runs out, and at most once. Which starts are kept, and what cancels them, is as "Joining two songs" says.
+- **Taps give the tempo that "The tempo" describes,** or none for a bounce, a long pause or a tap that's out of step.
+- **Bad input can't crash it.** No bytes can crash `Style.decode`, and no input or style can make `play` panic or loop forever, though it can run out of memory. `play` refuses exactly the calls that are mistimed or name a missing style, and `Synth.render` exactly those that are mistimed. A refused call changes nothing, and `render` never allocates.
 
-**The melody.**
-- A key at or above the split starts its note on the frame that it's pressed, moved by the transpose, unless that's outside 0 to 127. Once it's released it's silent, however the transpose has changed.
-- The band never starts or stops a melody note, or takes its voice.
-- A note sounds on until its own key is released or pressed again, another key asks for its pitch after a change of transpose, `:all_off` is sent, or a new melody note finds that the melody already has every voice.
-- A left-hand key that's pressed while the band is playing, or waiting for a chord, starts no melody note. One that's pressed while the band is stopped is melody, so it can take a voice from the right hand.
-
-**The chord.**
-- The chord and its bass note are the last that were read from the keys below the split. A reading that finds no chord keeps them, and changes no note.
-- A handful is judged whole. The chord has the note of every left-hand key that's down, or has gone down since the last reading or `:all_off`. In easy fingering, it may leave out the nearest black and white notes below its root.
-- Once the hand has settled on a full chord, that's the band's chord.
-
-Which chord a handful makes, in any fingering, and how long the fingers are waited for, are only tested. Full chords are tested on every set of the twelve notes.
-
-**Fingerings.**
-- Keys that make a full chord make the same chord in every fingering, and only easy fingering finds any other.
-- The bass note is always a note of the chord. A reading takes it from the lowest key in on-bass fingering, and from the root otherwise. Its text, and that `1` and `8` play it, are only tested.
-- Letting go of the latest grip never gives an easy chord, unless the left hand has pressed a key since that grip was read. That lifting other keys only gives one when exactly the grip is left is only tested.
-- `:set_fingering` starts and stops no note, and leaves the chord, the bass note, the beat and the time of the next reading alone. No other input changes the fingering.
-
-**The transpose.**
-- It's the last value that was set. No other input changes it.
-- The chord that's shown and the beat take no account of it.
-- `:set_transpose` starts and stops no melody note, doesn't read the keys, and doesn't start a band that's waiting. A change by whole octaves touches no note at all.
-- A press whose note is outside 0 to 127 takes no voice.
-
-That the drums play the same notes is only tested, with voices to spare. When voices are short, a change of transpose can bring back a bass note that had lost its voice, and the drums then go without.
-
-**Fills.**
-- A fill never changes the beat, the tempo, the style or the place in the song. They're just what they'd have been without it.
-- The barlines stay exactly a bar apart while the inputs are only fills, keys, fingerings and transposes, and no ending or new style is on its way.
-- No bar gives way to the next before its last tick, and `play` leaves no tick unplayed.
-
-What a fill plays, and that it leaves the bass and harmony alone, are only tested.
-
-**Joining songs.**
-- A start that's sent while the band is playing touches no note, and doesn't move the beat or the place in the song. It's kept just when the ending has been asked for or started, in place of any earlier one. `:stop`, `:all_off` and `:ending` cancel it, and no other input changes it.
-- Each tick of an ending leads to its next, up to the last of its last bar. Only then does a kept start act, on the frame where the ending runs out, and that uses it up.
-
-**Taps.** A bounce changes nothing. A tap that's out of step, or follows a pause of over 2 s, gives no tempo and starts a new count. Any other tap after the first gives the average of the counted taps, to the nearest whole beat a minute.
-
-**The band's notes.**
-- Each bass or harmony note that's sounding is a note of the current chord, moved by the transpose.
-- A change of chord or transpose holds each note that the pattern would also be playing in the new chord, unless the bass needs a harmony note's voice and none is free.
-- The band only sounds while it's playing, and none of its notes lasts for more ticks than its length.
-- A tick only stops a note early if it begins a step of the pattern, or ends the song. That those ticks stop just the right notes is only tested.
-
-A silent band would meet all of those. It's only tested that the style's notes are played at all, on the right frames and with the right keys, which notes make each kind of chord, and which of the band's notes gives up its voice.
-
-**Crashes and refusals.**
-- No bytes can crash `Style.decode`. Which bytes are accepted is only tested, and there's no checksum, so a flipped bit can give a different style.
-- No input, and no style that loads, can make `play` panic or loop forever. It can still run out of memory, since a call keeps all of its notes.
-- `play` refuses exactly the calls that are mistimed or name a missing style, and `Synth.render` exactly those that are mistimed. A refused call changes nothing.
-- `Synth.render` never allocates.
-- `compile_style`, `Style.decode` and `Synth.render` always finish, and their own indexes and sums are in range.
-
-## What's checked at run time
-`Band.new` panics if it's given no styles. A Synth panics after 2^55 frames, which is over a thousand years. The built-in styles panic if their own text or bytes are refused, which a test rules out.
+Three things are checked at run time, and panic. `Band.new` needs at least one style, a Synth lasts for 2^55 frames (over a thousand years), and the built-in styles have to load.
 
 ## What's only tested
-Besides what's named above, these are only tested: the audio and the drums' levels, the tempo that a style brings, the style notation, the order of the sections, and that the size of the blocks makes no difference.
+A band that never played an accompaniment would meet those proofs. These are only tested:
 
-tests/rules.tests tries the rules on notes, voices, the melody, fumbled and slapped chords, grips, fingerings, transposes, fills, kept starts and waiting styles on random performances. tests/model.tests compares the frame, key and velocity of every start and stop with a plain model of the band, for built-in and random styles, with voices to spare. Both run at rates from 1,000 to 1,000,000, with any split, in every fingering, and with changes of transpose. tests/drums.tests measures each drum's level at rates from 44,100 to 192,000.
+- The style's notes are played at all, on the right frames, with the right keys and for their full lengths. Events are in order and inside their block, and the size of the blocks makes no difference.
+- Each handful makes the right chord, with the right notes and name, after the right wait. Lifting other keys only gives an easy chord when exactly the grip is left.
+- The sections come in order, and a style brings its tempo when it should.
+- A fill plays its drums and leaves the bass and harmony alone, and a transpose leaves the drums alone. Both are tested with voices to spare.
+- The right one of the band's notes gives up its voice.
+- The notation compiles as described, and the right bytes are refused.
+- The audio sounds as it should, which includes the drums' levels at high rates.
+
+## Working on it
+`stet test` runs the tests in seconds. A change has to pass `stet prove --thorough`, and then `stet test --thorough --scripts`. NOTES.md has the finer rules.
+
+| Where | What's there |
+|-|-|
+| backingband.stet, styles.stet | The public interface, with the main claims, and the built-in styles |
+| band/ | Band's private methods, which join up the engine's modules |
+| engine/ | A module for each job, such as the hand, the form of the song, the voices and the synth |
+| rules/ | The terms that Band's claims use |
+| tests/ | A file for each subject. rules.tests tries random performances, and model.tests compares them with a plain model of the band |
+
+The specification functions, the `Timekeeper` in rules/timing.stet and the tests' models look like copies of the code on purpose. Keep them apart from it, so that one slip can't change both.
 
 ## Speed
 `stet build bench/main.stet -o tmp/bench` builds a benchmark that plays an hour at 48 kHz, in blocks of 128 frames. On one core with AVX-512, the notes took 0.05 s. With audio it took 2.4 s, or 7 s with all 32 voices sounding. `play` reuses one list for its notes, and only allocates when that has to grow. `Synth.new` allocates a table of noise, which takes 17 KB up to 44,100 frames a second, and 72 KB at 192,000.
